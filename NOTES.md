@@ -1,0 +1,17 @@
+# Notes
+
+## Open questions about the spec
+- **What is popularity?** The spec gives no measure. Here it's a whole number that the caller sets for each file, such as last month's downloads, and a stripe is as popular as its most popular file. A stripe exactly at the threshold counts as cold.
+- **May a move read a data shard?** The spec says that computing merged parity reads none, and also that shards move. A move has to read the shard that it copies, so the report counts those bytes apart from the parity's.
+- **How wide is wide?** The caller says. Wider stripes cost more to repair, so there's no default.
+
+## Rules that must always hold
+1. A merged stripe's parity is exactly what I'd get by computing it from the data.
+2. I can lose any two drives before, during or after a merge, and still read every file.
+3. A stripe that's above my popularity threshold is left alone, even if it only got there after the plan was made.
+4. Computing merged parity reads none of my data shards.
+5. A data shard is moved only if it would otherwise share a drive with another in its new stripe.
+6. A merge never costs me a file that I could read before it, however many drives are gone.
+7. The report's space saved and bytes read are what really happened on the drives.
+
+## Other rules
