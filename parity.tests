@@ -1,0 +1,85 @@
+import random
+
+// The plain version, which follows the formulas a byte at a time.
+fn plain_encode(shards: [List<u8>]) -> (List<u8>, List<u8>) {
+  var p = List.filled(shards[0].size, u8(0)), q = List.filled(shards[0].size, u8(0))
+  for position, shard in shards {
+    factor = field.power_of_two(position)
+    for i, byte in shard {
+      p[i] ^= byte
+      q[i] ^= field.multiply(factor, byte)
+    }
+  }
+
+  (p, q)
+}
+
+fn random_shards(seed: Int, width: Size, size: Size) -> List<List<u8>> {
+  var rng = random.new(seed)
+  List.filled_by(width, _ => rng.bytes(size))
+}
+
+fn encoded(shards: [List<u8>]) -> Parity { encode(shards.map(shard => shard[..])) }
+
+test "a parity that was worked out by hand" {
+  parity = encoded([[1, 0x80], [2, 0x80], [4, 0x80]])
+  expect parity.width == 3 and parity.p == [7, 0x80] and parity.q == [0x15, 0xa7]
+}
+
+test "encoding agrees with the plain version" (seed: Int, width: Width, size: u8) {
+  shards = random_shards(seed, width, size)
+  parity = encoded(shards)
+  expect (parity.p, parity.q) == plain_encode(shards)
+}
+
+test "encoding is right at the edges of a tile" {
+  shards = random_shards(1, 3, each(tile_size - 1, tile_size, 2 * tile_size + 33))
+  parity = encoded(shards)
+  expect (parity.p, parity.q) == plain_encode(shards)
+}
+
+test "merged parity is the parity of all the data" (seed: Int, widths: List<Width>, size: u8) {
+  var shards = random_shards(seed, 1, size), merged = encoded(shards)
+  for i, width in widths {
+    more = random_shards(seed ^ (i + 1), width, size)
+    other = encoded(more)
+    if shards.size + width > 255 {
+      expect merged.append(width, other.p, other.q) fails :bad_width(_)
+      break
+    }
+
+    merged.append(width, other.p, other.q)
+    shards.append(more)
+  }
+
+  expect merged.width == shards.size and (merged.p, merged.q) == plain_encode(shards)
+}
+
+test "the widest stripe can be merged from a split at any position" {
+  shards = random_shards(2, 255, 35)
+  expected = plain_encode(shards)
+  for split in 1..255 {
+    var merged = encoded(shards[..split])
+    other = encoded(shards[split..])
+    merged.append(other.width, other.p, other.q)
+    expect (merged.p, merged.q) == expected
+  }
+}
+
+test "impossible stripes are refused" {
+  expect encoded([]) fails :bad_width(0)
+  expect encoded(random_shards(0, 256, 1)) fails :bad_width(256)
+  expect encoded([[1], [1, 2]]) fails :unequal_sizes
+  expect Parity(0, [1], [1]) fails :bad_width(0)
+  expect Parity(2, [1], []) fails :unequal_sizes
+}
+
+test "a refused merge changes nothing" {
+  var parity = Parity(254, [1], [2])
+  expect parity.append(2, [3], [4]) fails :bad_width(256)
+  expect parity.append(-1, [3], [4]) fails :bad_width(-1)
+  expect parity.append(Int.max_value(), [3], [4]) fails :bad_width(_)
+  expect parity.append(1, [3], [4, 5]) fails :unequal_sizes
+  expect parity.append(1, [], [4]) fails :unequal_sizes
+  expect parity == Parity(254, [1], [2])
+}
