@@ -1,5 +1,5 @@
-// Computes and merges the two parity shards of a stripe. For data shards d0, d1, d2…, byte by byte
-// in GF(256):
+// Computes and merges the two parity shards of a stripe, and rebuilds lost shards from them. For
+// data shards d0, d1, d2…, byte by byte in GF(256):
 //
 //   P = d0 + d1 + d2 + …
 //   Q = d0 + 2·d1 + 2²·d2 + …
@@ -24,13 +24,14 @@ const tile_size = 8192
 pub type Parity { pub readonly width: Width, pub readonly p: List<u8>, pub readonly q: List<u8> }
   where p.size == q.size
 
-pub type Error = bad_width(Int) | unequal_sizes
+pub type Error = bad_width(Int) | unequal_sizes | too_many_lost(Int)
 
 Error is Shown {
   fn text(self) -> Text {
     match self {
       :bad_width(width) => "a stripe needs 1 to {max_width} data shards, and not {width}"
       :unequal_sizes => "the shards of a stripe have to be the same size"
+      :too_many_lost(count) => "{count} shards of a stripe are lost, and only 2 can be rebuilt"
     }
   }
 }
@@ -67,6 +68,47 @@ pub fn Parity.append(edit self, width: Int, p: [u8], q: [u8]) fails Error {
   kernels.add(edit @p, p)
   kernels.add_scaled(edit @q, field.power_of_two(@width), q)
   @width = merged_width
+}
+
+// Takes a stripe's data shards followed by its P and Q, with none for each that's lost. Returns the
+// lost ones, in the same order.
+pub fn rebuild(shards: [[u8]?]) -> List<List<u8>> fails Error {
+  width = check_width(shards.size - 2)
+  var lost = List<Size>()
+  for position, shard in shards {
+    if shard is none { lost.push(position) }
+  }
+
+  if lost.size > 2 { fail :too_many_lost(lost.size) }
+  survivors = shards.filter_map(shard => shard)
+  size = survivors[0].size
+  if survivors.any(shard => shard.size != size) { fail :unequal_sizes }
+  if lost.is_empty() { return [] }
+
+  // Once all that survives is added up, each sum holds only the terms of the lost shards.
+  zeros = List.filled(size, u8(0))
+  Parity { p, q, .. } = encode(shards[..width].map(shard => shard else zeros[..]))
+  var p_sum = p, q_sum = q
+  if shards[width] is some(stored) { kernels.add(edit p_sum, stored) }
+  if shards[width + 1] is some(stored) { kernels.add(edit q_sum, stored) }
+
+  [first, second] = lost else return [if lost[0] <= width { p_sum } else { q_sum }]
+
+  // This cancels the first lost shard's term. If the second is Q, both are then known.
+  kernels.add_scaled(edit q_sum, q_factor(first, width), p_sum)
+  if second == width + 1 { return [p_sum, q_sum] }
+
+  // Otherwise q_sum is now the second, times the sum of the two factors.
+  divisor = q_factor(first, width) ^ q_factor(second, width)
+  var second_shard = zeros
+  kernels.add_scaled(edit second_shard, field.inverse(divisor), q_sum)
+  kernels.add(edit p_sum, second_shard)
+  [p_sum, second_shard]
+}
+
+// What the shard at a position is multiplied by in Q. P isn't part of Q, so its factor is 0.
+fn q_factor(position: Size, width: Width) -> u8 {
+  if position < width { field.power_of_two(position) } else { 0 }
 }
 
 fn check_width(width: Int) -> Width fails Error { Width.of(width) else fail :bad_width(width) }

@@ -1,4 +1,5 @@
 import random
+import sim
 
 // The plain version, which follows the formulas a byte at a time.
 fn plain_encode(shards: [List<u8>]) -> (List<u8>, List<u8>) {
@@ -82,4 +83,42 @@ test "a refused merge changes nothing" {
   expect parity.append(1, [3], [4, 5]) fails :unequal_sizes
   expect parity.append(1, [], [4]) fails :unequal_sizes
   expect parity == Parity(254, [1], [2])
+}
+
+fn with_parity(shards: [List<u8>]) -> List<List<u8>> {
+  (p, q) = plain_encode(shards)
+  shards + [p, q]
+}
+
+fn rebuilt(stripe: [List<u8>], lost: [Int]) -> List<List<u8>> {
+  var shards = List<[u8]?>()
+  for position, shard in stripe {
+    shards.push(if lost.has(position) { none } else { shard[..] })
+  }
+
+  rebuild(shards)
+}
+
+test "any one or two lost shards are rebuilt" {
+  set_time_limit(120s)
+  stripe = with_parity(random_shards(3, each(1, 2, 5, 255), 2))
+  expect rebuilt(stripe, []).is_empty()
+  for second in 0..stripe.size {
+    expect rebuilt(stripe, [second]) == [stripe[second]]
+    for first in 0..second {
+      expect rebuilt(stripe, [first, second]) == [stripe[first], stripe[second]]
+    }
+  }
+}
+
+test "shards of any size are rebuilt" (seed: Int, width: Width, size: u8) {
+  stripe = with_parity(random_shards(seed, width, size))
+  lost = Set.of([Sim.below(stripe.size), Sim.below(stripe.size)]).keys().sorted()
+  expect rebuilt(stripe, lost) == lost.map(position => stripe[position])
+}
+
+test "a stripe that can't be rebuilt is refused" {
+  expect rebuilt(with_parity([[1], [2]]), [0, 1, 3]) fails :too_many_lost(3)
+  expect rebuilt([[1], [2], [3], [4, 5]], [0]) fails :unequal_sizes
+  expect rebuilt([[1], [2]], [0]) fails :bad_width(0)
 }
