@@ -1,0 +1,54 @@
+// Decides which drives a stripe's shards go on.
+
+import ./layout { Drive, Layout }
+
+// How full each drive is.
+pub data Loads { drives: List<Load> }
+pub data Load { shards: Int = 0, is_lost: Bool = false }
+
+pub fn Loads.working_count(self) -> Size { @drives.count(load => not load.is_lost) }
+
+// Counts `change` more shards on each of these drives.
+pub fn Loads.add(edit self, drives: [Drive], change: Int) {
+  for drive in drives { @drives[drive].shards += change }
+}
+
+// Returns the working drive with the fewest shards, out of those that aren't taken.
+pub fn Loads.emptiest(self, taken: [Drive]) -> Drive? {
+  var best: Drive? = none, fewest = Int.max_value()
+  for drive, load in @drives {
+    if load.shards < fewest and not load.is_lost and not taken.has(drive) {
+      best = drive
+      fewest = load.shards
+    }
+  }
+
+  best
+}
+
+// Lays out the stripe that several merge into, given all of their data drives and all of their
+// parity drives. There have to be enough working drives for it.
+pub fn merged_layout(data_drives: [Drive], parity_drives: [Drive], loads: Loads) -> Layout {
+  // Parity is written afresh, so it's the one to give way when it shares a drive with data.
+  var taken = copy data_drives
+  reusable = parity_drives.sorted_by(drive => loads.drives[drive].shards)
+  for _ in 0..2 {
+    taken.push(reusable.first_where(drive => not taken.has(drive)) else spare_drive(loads, taken))
+  }
+
+  var drives = copy taken
+  for position, drive in data_drives {
+    if data_drives[..position].has(drive) {
+      drives[position] = spare_drive(loads, taken)
+      taken.push(drives[position])
+    }
+  }
+
+  Layout(drives) catch _ {
+    panic("a merged stripe fits, and each shard gets its own drive")
+  }
+}
+
+fn spare_drive(loads: Loads, taken: [Drive]) -> Drive {
+  loads.emptiest(taken) else panic("a stripe has no more shards than there are working drives")
+}
