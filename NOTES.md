@@ -15,3 +15,7 @@
 7. The report's space saved and bytes read are what really happened on the drives.
 
 ## Other rules
+- The planner fills each wide stripe with the widest cold stripes that fit, and among those of one width prefers the one that needs the fewest moves. It's a greedy search, so a better plan may exist. The same input always gives the same plan.
+- A merged stripe is never wider than the working drives allow, which is their number less two, whatever the policy says.
+- Merged parity goes on drives that held the old parity, unless the stripe's data is on them. A moved shard goes to the emptiest working drive that the stripe doesn't use.
+- A stripe with a shard on a lost drive isn't merged until it's repaired.

@@ -1,0 +1,138 @@
+// Chooses which stripes to merge, and where their shards go. It needs only a description of the
+// stripes, so it can plan for any storage system.
+
+pub module
+
+import ./layout
+import ./parity { Width }
+import ./placement { Load, Loads }
+import ./pool { Pool }
+
+pub type Drive = layout.Drive
+pub type Layout = layout.Layout
+pub type LayoutError = layout.LayoutError
+pub type SearchLimit = Int where it >= 1
+
+pub data Stripe { id: Int, layout: Layout, popularity: Int }
+
+pub data Policy {
+  // Stripes that are more popular than this are left alone.
+  popularity_threshold: Int,
+
+  // The most data shards that a merge may put in one stripe.
+  max_width: Width,
+
+  // How many stripes are compared for each place in a merge. More take longer, and move less.
+  search_limit: SearchLimit = 256,
+}
+
+// The merges share no stripes, so they can be carried out in any order.
+pub type Plan { pub readonly merges: List<Merge> }
+
+// The wide stripe has the data shards of its sources, in this order.
+pub type Merge {
+  pub readonly sources: List<Stripe>,
+  pub readonly layout: Layout,
+  pub readonly popularity_threshold: Int,
+}
+
+// The position is the data shard's in the wide stripe.
+pub data Move { position: Size, from: Drive, to: Drive }
+
+pub type Error = repeated_stripe(Int) | unknown_drive(Drive)
+
+Error is Shown {
+  fn text(self) -> Text {
+    match self {
+      :repeated_stripe(id) => "two stripes have the id {id}"
+      :unknown_drive(drive) => "there's no drive {drive}"
+    }
+  }
+}
+
+// Plans merges of the cold stripes. Pass the hot ones too, so that it knows how full each drive is.
+// Nothing is put on a lost drive, and a stripe with a shard on one is left for after its repair.
+pub fn plan(stripes: [Stripe], policy: Policy, drive_count: Size, lost_drives: [Drive] = []) -> Plan
+    fails Error {
+  var loads = count_loads(stripes, drive_count, lost_drives)
+  max_width = min(policy.max_width, loads.working_count() - 2)
+  var pools = List.filled_by(parity.max_width, i => Pool(i + 1))
+  for index, stripe in stripes {
+    is_whole = stripe.layout.drives.all(drive => not loads.drives[drive].is_lost)
+    if is_whole and stripe.popularity <= policy.popularity_threshold {
+      pools[stripe.layout.width() - 1].add(index, stripe.layout.data_drives())
+    }
+  }
+
+  var merges = List<Merge>(), is_occupied = List.filled(drive_count, false)
+  loop {
+    sources = take_group(edit pools, stripes, max_width, policy.search_limit, edit is_occupied)
+    if sources.is_empty() { return Plan { merges } }
+    if sources.size == 1 { continue }
+
+    parity_drives = sources.flat_map(source => source.layout.parity_drives())
+    wide = placement.merged_layout(data_drives(sources), parity_drives, loads)
+    for source in sources { loads.add(source.layout.drives, -1) }
+    loads.add(wide.drives, 1)
+    merges.push(Merge { sources, layout: wide, popularity_threshold: policy.popularity_threshold })
+  }
+}
+
+pub fn Merge.moves(self) -> List<Move> {
+  var moves = List<Move>()
+  for position, from in data_drives(@sources) {
+    to = @layout.drives[position]
+    if from != to { moves.push(Move { position, from, to }) }
+  }
+
+  moves
+}
+
+fn data_drives(stripes: [Stripe]) -> List<Drive> {
+  stripes.flat_map(stripe => stripe.layout.data_drives())
+}
+
+fn count_loads(stripes: [Stripe], drive_count: Size, lost_drives: [Drive]) -> Loads fails Error {
+  var loads = Loads { drives: List.filled(drive_count, Load {}) }, ids = Set<Int>()
+  for drive in lost_drives {
+    edit load = loads.drives.get(drive) else fail :unknown_drive(drive)
+    load.is_lost = true
+  }
+
+  for stripe in stripes {
+    if not ids.add(stripe.id) { fail :repeated_stripe(stripe.id) }
+    for drive in stripe.layout.drives {
+      edit load = loads.drives.get(drive) else fail :unknown_drive(drive)
+      load.shards += 1
+    }
+  }
+
+  loads
+}
+
+// Fills one wide stripe by taking the widest stripe that fits until none does, which packs like
+// first-fit decreasing. `pools[i]` has the stripes of width i + 1. `is_occupied` is scratch space,
+// and is all false between calls.
+fn take_group(
+  edit pools: [Pool],
+  stripes: [Stripe],
+  max_width: Int,
+  search_limit: SearchLimit,
+  edit is_occupied: [Bool],
+) -> List<Stripe> {
+  var group = List<Stripe>(), room = max_width
+  for width in reverse 1..max_width + 1 {
+    while width <= room and not pools[width - 1].is_empty() {
+      stripe = stripes[pools[width - 1].take_best(is_occupied, search_limit)]
+      for drive in stripe.layout.data_drives() { is_occupied[drive] = true }
+      group.push(stripe)
+      room -= width
+    }
+  }
+
+  for stripe in group {
+    for drive in stripe.layout.data_drives() { is_occupied[drive] = false }
+  }
+
+  group
+}

@@ -1,0 +1,111 @@
+import random
+
+const policy = Policy { popularity_threshold: 5, max_width: 4 }
+
+// Numbers the stripes from 0, and makes them all cold.
+fn stripes_on(layouts: [List<Drive>]) -> List<Stripe> {
+  var stripes = List<Stripe>()
+  for id, drives in layouts {
+    stripes.push(Stripe { id, layout: Layout(drives), popularity: 0 })
+  }
+
+  stripes
+}
+
+fn groups(planned: Plan) -> List<List<Int>> {
+  planned.merges.map(merge => merge.sources.map(source => source.id).sorted()).sorted()
+}
+
+test "a stripe at the threshold is merged, and one above it isn't" {
+  var stripes = stripes_on([[0, 1, 4, 5], [2, 3, 4, 5]])
+  stripes[1].popularity = 5
+  expect groups(plan(stripes, policy, 6)) == [[0, 1]]
+  stripes[1].popularity = 6
+  expect plan(stripes, policy, 6).merges.is_empty()
+}
+
+test "partners are chosen so that nothing has to move" {
+  stripes = stripes_on([[0, 1, 6, 7], [1, 2, 6, 7], [2, 3, 6, 7], [0, 3, 6, 7]])
+  planned = plan(stripes, policy, 8)
+  expect groups(planned) == [[0, 2], [1, 3]]
+  expect planned.merges.all(merge => merge.moves().is_empty())
+}
+
+test "partners are found when they're far apart in the list" {
+  stripes = stripes_on(List.filled(1000, [0, 1, 4, 5]) + List.filled(1000, [2, 3, 4, 5]))
+  planned = plan(stripes, policy, 6)
+  expect planned.merges.size == 1000 and planned.merges.all(merge => merge.moves().is_empty())
+}
+
+test "a shard that would share a drive moves to the emptiest that works" {
+  var stripes = stripes_on([[0, 1, 3, 4], [2, 1, 3, 4], [6, 0, 1]])
+  stripes[2].popularity = 99
+  [merge] = plan(stripes, policy, 8, [5]).merges else panic("there's one merge")
+  expect merge.moves() == [Move { position: 3, from: 1, to: 7 }]
+}
+
+test "a stripe isn't made wider than the working drives allow" {
+  stripes = stripes_on([[0, 1, 2, 3], [0, 1, 2, 3]])
+  expect plan(stripes, policy, 6).merges.size == 1
+  expect plan(stripes, policy, 6, [5]).merges.is_empty()
+  expect plan(stripes, policy, 4, [0, 1, 2, 3]).merges.is_empty()
+  expect plan([], policy, 0).merges.is_empty()
+}
+
+test "a stripe that has lost a shard is left alone" {
+  stripes = stripes_on([[0, 1, 4, 5], [2, 3, 6, 7]])
+  expect plan(stripes, policy, 9, [each(0..8)]).merges.is_empty()
+}
+
+test "the widest stripe that there can be is planned" {
+  stripes = stripes_on(List.filled(256, [0, 1, 2]))
+  [merge] = plan(stripes, Policy { ..policy, max_width: 255 }, 300).merges else panic("one merge")
+  expect merge.layout.width() == 255 and merge.moves().size == 254
+}
+
+test "an impossible description is refused" {
+  stripes = stripes_on([[0, 1, 2]])
+  expect plan(stripes + stripes, policy, 3) fails :repeated_stripe(0)
+  expect plan(stripes, policy, 2) fails :unknown_drive(2)
+  expect plan(stripes, policy, 3, [3]) fails :unknown_drive(3)
+}
+
+test "plans for random stripes keep every rule" (seed: Int) {
+  var rng = random.new(seed)
+  drive_count = 3 + rng.below(20)
+  drives = List.filled_by(drive_count, drive => Drive(drive))
+  lost = rng.sample(drives, rng.below(3))
+  stripes = List.filled_by(rng.below(40), id => {
+    shard_count = min(3 + rng.below(5), drive_count)
+    Stripe { id, layout: Layout(rng.sample(drives, shard_count)), popularity: rng.below(8) }
+  })
+
+  chosen = Policy { ..policy, max_width: 1 + rng.below(20), search_limit: 1 + rng.below(12) }
+  limit = min(chosen.max_width, drive_count - lost.size - 2)
+  var eligible = stripes.filter(stripe => {
+    stripe.popularity <= 5 and not stripe.layout.drives.any(drive => lost.has(drive))
+  })
+
+  var widths = List<Int>()
+  for merge in plan(stripes, chosen, drive_count, lost).merges {
+    expect merge.sources.size >= 2
+    for source in merge.sources {
+      expect eligible.has(source)
+      eligible.retain(stripe => stripe != source)
+    }
+
+    before = merge.sources.flat_map(source => source.layout.data_drives())
+    after = merge.layout.drives
+    expect after.size == before.size + 2 and before.size <= limit
+    expect Set.of(after).size == after.size
+    expect after.all(drive => drive < drive_count and not lost.has(drive))
+
+    // One shard can stay on each drive that had data, so no layout moves fewer than this.
+    expect merge.moves().size == before.size - Set.of(before).size
+    widths.push(before.size)
+  }
+
+  // No two of the cold stripes that are left would fit together.
+  widths.append(eligible.map(stripe => Int(stripe.layout.width())))
+  if widths.sorted() is [narrowest, next, ..] { expect narrowest + next > limit }
+}
