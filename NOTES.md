@@ -19,3 +19,4 @@
 - A merged stripe is never wider than the working drives allow, which is their number less two, whatever the policy says.
 - Merged parity goes on drives that held the old parity, unless the stripe's data is on them. A moved shard goes to the emptiest working drive that the stripe doesn't use.
 - A stripe with a shard on a lost drive isn't merged until it's repaired.
+- A lost drive never comes back. Damage that leaves a drive working, such as a flipped bit, isn't simulated or detected.

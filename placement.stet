@@ -1,6 +1,7 @@
 // Decides which drives a stripe's shards go on.
 
 import ./layout { Drive, Layout }
+import ./parity { Width }
 
 // How full each drive is.
 pub data Loads { drives: List<Load> }
@@ -24,6 +25,15 @@ pub fn Loads.emptiest(self, taken: [Drive]) -> Drive? {
   }
 
   best
+}
+
+// Lays out a new stripe on the emptiest drives, of which there have to be enough. As in RAID, the
+// parity takes turns among them, so that merges free space on every drive.
+pub fn new_layout(width: Width, turn: Int, loads: Loads) -> Layout {
+  var drives = List<Drive>()
+  for _ in 0..width + 2 { drives.push(spare_drive(loads, drives)) }
+  first = turn.floor_mod(drives.size)
+  Layout(drives[first..] + drives[..first]) catch _ { panic("each shard gets its own drive") }
 }
 
 // Lays out the stripe that several merge into, given all of their data drives and all of their

@@ -33,3 +33,8 @@ test "a shard doesn't move to a drive that a later one is on" {
   loads = loads_of([2, 0, 2, 2, 2])
   expect merged_layout([0, 0, 1], [2, 3, 2, 3], loads).drives == [0, 4, 1, 2, 3]
 }
+
+test "a new stripe goes on the emptiest drives, and its parity takes turns" {
+  loads = loads_of([9, 1, none, 2, 3])
+  expect new_layout(1, 0, loads).drives == [1, 3, 4] and new_layout(1, 4, loads).drives == [3, 4, 1]
+}

@@ -1,0 +1,20 @@
+test "reads are counted by the kind of shard" {
+  var drives = Drives(2)
+  shard = drives.write(0, :data_shard, [1, 2, 3])
+  parity = drives.write(0, :parity_shard, [4, 5])
+  expect drives.read(shard).value == [1, 2, 3] and drives.read(parity).value == [4, 5]
+  expect drives.traffic == Traffic { data_read: 3, parity_read: 2, written: 5 }
+}
+
+test "a lost drive takes its shards with it" {
+  var drives = Drives(2)
+  gone = drives.write(0, :data_shard, [1])
+  kept = drives.write(1, :data_shard, [2])
+  drives.lose(0)
+  expect not drives.is_working(0) and drives.is_working(1) and not drives.is_working(2)
+  drives.delete(gone)
+  expect drives.shard_count() == 1
+  drives.delete(kept)
+  expect drives.shard_count() == 0
+  expect drives.add() == 2 and drives.is_working(2)
+}
