@@ -48,6 +48,16 @@ Error is Shown {
   }
 }
 
+// The ids of the stripes that a repair couldn't make whole.
+pub data Unrepaired { short_of_drives: List<Int> = [], beyond_repair: List<Int> = [] }
+
+Unrepaired is Shown {
+  fn text(self) -> Text {
+    waiting = @short_of_drives.size.with_noun("stripe needs", "stripes need")
+    "{waiting} more drives, and {@beyond_repair.size} can't be rebuilt"
+  }
+}
+
 pub fn Archive.new(drive_count: Size, shard_size: ShardSize) -> Archive {
   Archive { shard_size, drives: Drives(drive_count) }
 }
@@ -99,6 +109,24 @@ pub fn Archive.set_popularity(edit self, file: FileId, popularity: Int) fails Er
 pub fn Archive.lose_drive(edit self, drive: Drive) fails Error {
   if drive >= @drives.count() { fail :unknown_drive(drive) }
   @drives.lose(drive)
+}
+
+// Adds an empty drive, and returns its number.
+pub fn Archive.add_drive(edit self) -> Drive { @drives.add() }
+
+// Rebuilds each lost shard on a working drive that its stripe doesn't use. If some can't be, it
+// rebuilds all the others before it fails.
+pub fn Archive.repair(edit self) fails Unrepaired {
+  var left = Unrepaired {}
+  for id, edit entry in @catalog {
+    if entry.layout.drives.all(drive => @drives.is_working(drive)) { continue }
+    match entry.rebuild(edit @drives) {
+      some(shards) => if not entry.restore(shards, edit @drives) { left.short_of_drives.push(id) }
+      none => left.beyond_repair.push(id)
+    }
+  }
+
+  if left != (Unrepaired {}) { fail left }
 }
 
 // Describes every stripe. Each is as popular as the most popular file that has a piece in it.
@@ -165,4 +193,17 @@ fn Entry.rebuild(self, edit drives: Drives) -> Map<Size, List<u8>>? {
   var rebuilt = Map<Size, List<u8>>()
   for i, shard in take found { rebuilt[lost[i]] = shard }
   rebuilt
+}
+
+// Writes rebuilt shards to spare drives, and returns false if those run out.
+fn Entry.restore(edit self, take shards: Map<Size, List<u8>>, edit drives: Drives) -> Bool {
+  for position, shard in take shards {
+    spare = drives.loads().emptiest(@layout.drives) else return false
+    var moved = copy @layout.drives
+    moved[position] = spare
+    @layout = Layout(moved) catch _ { panic("the stripe wasn't using the spare drive") }
+    @serials[position] = drives.write(spare, kind_at(@layout, position), shard).serial
+  }
+
+  true
 }

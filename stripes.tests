@@ -77,3 +77,29 @@ test "unknown files and drives are refused" {
   expect archive.set_popularity(0, 1) fails :unknown_file(0)
   expect archive.lose_drive(3) fails :unknown_drive(3)
 }
+
+test "after a repair, any two more drives can be lost" {
+  var sample = Sample(7, 3, [29, 5, 12])
+  before = sample.archive.stored_bytes()
+  sample.archive.lose_drive(each(0..7))
+  sample.archive.lose_drive(each(0..7))
+  sample.archive.repair()
+  expect sample.archive.stored_bytes() == before and sample.survives_any_two_losses()
+}
+
+test "a repair rebuilds what it has drives for, and the rest once there are more" {
+  var sample = Sample(5, 2, [8])
+  for drive in [0, 1] { sample.archive.lose_drive(drive) }
+  expect sample.archive.repair() fails Unrepaired { short_of_drives: [0], beyond_repair: [] }
+  expect sample.readable_without([2]) == [0]
+  expect sample.archive.add_drive() == 5
+  sample.archive.repair()
+  expect sample.survives_any_two_losses()
+}
+
+test "a stripe that's beyond repair doesn't stop the others' repair" {
+  var sample = Sample(8, 2, [8, 8])
+  for drive in [0, 1, 2, 7] { sample.archive.lose_drive(drive) }
+  expect sample.archive.repair() fails Unrepaired { short_of_drives: [], beyond_repair: [0] }
+  expect sample.readable_without([4, 5]) == [1]
+}
