@@ -11,7 +11,7 @@
 3. A stripe that's above my popularity threshold is left alone, even if it only got there after the plan was made.
 4. Computing merged parity reads none of my data shards.
 5. A data shard is moved only if it would otherwise share a drive with another in its new stripe.
-6. A merge never costs me a file that I could read before it, however many drives are gone.
+6. No step of a merge costs me a file that I could read before it, however many drives are already gone.
 7. The report's space saved and bytes read are what really happened on the drives.
 
 ## Other rules
@@ -20,3 +20,5 @@
 - Merged parity goes on drives that held the old parity, unless the stripe's data is on them. A moved shard goes to the emptiest working drive that the stripe doesn't use.
 - A stripe with a shard on a lost drive isn't merged until it's repaired.
 - A lost drive never comes back. Damage that leaves a drive working, such as a flipped bit, isn't simulated or detected.
+- A merge that hasn't committed is given up, and what it wrote is deleted, if one of its stripes warms up, is repaired or was already merged, or if a drive that it involves is lost. The rest of the plan goes on.
+- An archive runs one plan at a time. A merged stripe gets a new id.

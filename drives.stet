@@ -26,6 +26,8 @@ pub fn Drives.is_working(self, drive: Drive) -> Bool {
   drive < @disks.size and not @disks[drive].is_lost
 }
 
+pub fn Drives.are_working(self, drives: [Drive]) -> Bool { drives.all(drive => @is_working(drive)) }
+
 pub fn Drives.add(edit self) -> Drive {
   @disks.push(Disk {})
   @disks.size - 1

@@ -2,14 +2,20 @@
 
 pub module
 
+part merging
+
 import ./drives { Address, Drives, Kind }
-import ./parity { Width }
+import ./parity { Parity, Width }
 import ./placement
 import ./planner
 
 pub type Drive = planner.Drive
 pub type Layout = planner.Layout
 pub type Stripe = planner.Stripe
+pub type Policy = planner.Policy
+pub type Plan = planner.Plan
+pub type Merge = planner.Merge
+pub type Move = planner.Move
 pub type ShardSize = Size where it >= 1
 
 // Files are numbered from 0, in the order that they were added.
@@ -21,6 +27,7 @@ pub type Archive {
   files: List<File> = [],
   catalog: Map<Int, Entry> = Map(),
   next_stripe_id: Int = 0,
+  run: Run = Run {},
 }
 
 // A file is cut into pieces of one shard each. `homes` says where each is.
@@ -119,7 +126,7 @@ pub fn Archive.add_drive(edit self) -> Drive { @drives.add() }
 pub fn Archive.repair(edit self) fails Unrepaired {
   var left = Unrepaired {}
   for id, edit entry in @catalog {
-    if entry.layout.drives.all(drive => @drives.is_working(drive)) { continue }
+    if @drives.are_working(entry.layout.drives) { continue }
     match entry.rebuild(edit @drives) {
       some(shards) => if not entry.restore(shards, edit @drives) { left.short_of_drives.push(id) }
       none => left.beyond_repair.push(id)
@@ -150,8 +157,7 @@ fn Archive.write_stripe(edit self, bytes: [u8], pieces: [Piece]) -> Int {
   checks = parity.encode(shards.map(shard => shard[..])) catch _ { panic("the shards are padded") }
   shards.append([checks.p, checks.q])
 
-  id = @next_stripe_id
-  @next_stripe_id += 1
+  id = @new_stripe_id()
   layout = placement.new_layout(pieces.size, id, @drives.loads())
   var serials = List<Int>()
   for position, shard in take shards {
@@ -161,6 +167,9 @@ fn Archive.write_stripe(edit self, bytes: [u8], pieces: [Piece]) -> Int {
   @catalog[id] = Entry { layout, pieces, serials }
   id
 }
+
+// Ids are never reused, so an old plan can't mistake a new stripe for one of its own.
+fn Archive.new_stripe_id(edit self) -> Int { replace(edit @next_stripe_id, @next_stripe_id + 1) }
 
 fn kind_at(layout: Layout, position: Size) -> Kind {
   if position < layout.width() { :data_shard } else { :parity_shard }

@@ -103,3 +103,123 @@ test "a stripe that's beyond repair doesn't stop the others' repair" {
   expect sample.archive.repair() fails Unrepaired { short_of_drives: [], beyond_repair: [0] }
   expect sample.readable_without([4, 5]) == [1]
 }
+
+const policy = Policy { popularity_threshold: 5, max_width: 6 }
+
+// Three stripes of width 2, which are on all nine drives between them and have one shard to move.
+fn crowded() -> Sample {
+  sample = Sample(9, 2, [8, 7, 5])
+  expect sample.archive.plan(policy).merges.map(merge => merge.moves().size) == [1]
+  sample
+}
+
+// Starts a plan, and takes this many of its steps.
+fn Archive.run_for(edit self, steps: Int) {
+  @start(@plan(policy))
+  for _ in 0..steps { expect @step() is not none }
+}
+
+fn Archive.remaining_steps(edit self) -> List<Step> {
+  var steps = List<Step>()
+  while @step() is some(step) { steps.push(step) }
+  steps
+}
+
+// Whether each whole stripe's parity on the drives is what its data on the drives encodes to.
+fn Archive.has_true_parity(self) -> Bool {
+  var drives = copy @drives
+  for _, entry in @catalog {
+    if not drives.are_working(entry.layout.drives) { continue }
+    shards = List.filled_by(entry.serials.size, at => drives.read(entry.address(at)).into_owned())
+    direct = parity.encode(shards[..shards.size - 2].map(shard => shard[..]))
+    if shards.last_items(2) != [direct.p, direct.q] { return false }
+  }
+
+  true
+}
+
+// Whether the drives hold just the shards that the stripes need.
+fn Archive.is_tidy(self) -> Bool {
+  needed = @stripes().sum(stripe => stripe.layout.drives.count(drive => @drives.is_working(drive)))
+  @drives.shard_count() == needed
+}
+
+test "a merge writes, commits and then deletes" {
+  var archive = crowded().archive
+  archive.run_for(0)
+  steps = archive.remaining_steps()
+  expect steps[..3] is [:moved(_), :wrote_parity, :committed(3)]
+  expect steps[3..] == List.filled(7, Step.deleted)
+  expect archive.widths() == [6] and archive.has_true_parity() and archive.is_tidy()
+}
+
+test "any two drives can be lost at any step of a merge" {
+  var sample = Sample(9, 2, [8, 7, 5, 20, 3])
+  sample.archive.run_for(0)
+  expect sample.survives_any_two_losses()
+  while sample.archive.step() is not none { expect sample.survives_any_two_losses() }
+  expect sample.archive.widths() == [6, 6]
+}
+
+test "a merge that loses drives partway is given up, unless it has committed" {
+  var sample = crowded()
+  steps = each(0..=10)
+  sample.archive.run_for(steps)
+  for drive in [each(0..9), each(0..9)] { sample.archive.lose_drive(drive) }
+  expect sample.archive.remaining_steps().has(:skipped(:drive_lost)) == (steps < 3)
+  expect sample.readable_without([]) == [0, 1, 2] and sample.archive.is_tidy()
+}
+
+test "losses that each narrow stripe survives aren't gathered into one stripe" {
+  var sample = Sample(8, 2, [8, 8])
+  sample.archive.run_for(1)
+  for stripe in sample.archive.stripes() {
+    for drive in stripe.layout.data_drives() { sample.archive.lose_drive(drive) }
+  }
+
+  expect sample.archive.step() == :skipped(:drive_lost)
+  expect sample.readable_without([]) == [0, 1]
+}
+
+test "a stripe that warms up before the commit is left as it was" {
+  var archive = crowded().archive
+  layouts = archive.stripes().map(stripe => stripe.layout)
+  archive.run_for(each(0..3))
+  archive.set_popularity(each(0..3), 6)
+  expect archive.remaining_steps()[0] == :skipped(:stripe_warmed)
+  expect archive.stripes().map(stripe => stripe.layout) == layouts and archive.is_tidy()
+}
+
+test "giving up a merge doesn't delete a shard that a repair put beside its copy" {
+  var sample = crowded()
+  sample.archive.run_for(0)
+  :moved(move) = sample.archive.step() else panic("the first step is a move")
+
+  // Losing the other three steers the repair to the drive that has the copy.
+  for drive in [move.from, 3, 5, 6] { sample.archive.lose_drive(drive) }
+  sample.archive.repair()
+  expect sample.archive.stripes()[2].layout.drives[0] == move.to
+  expect sample.archive.remaining_steps()[0] == :skipped(:stripe_changed)
+  expect sample.survives_any_two_losses() and sample.archive.is_tidy()
+}
+
+test "a plan can't be carried out twice, or on top of another" {
+  var archive = crowded().archive
+  plan = archive.plan(policy)
+  archive.run_for(each(0..10))
+  expect archive.start(plan) fails Busy {}
+  _ = archive.remaining_steps()
+  archive.start(plan)
+  expect archive.remaining_steps() == [:skipped(:stripe_changed)]
+}
+
+test "merged stripes can be merged again, up to the widest that there can be" {
+  var sample = Sample(257, 3, [1020])
+  for max_width in [6, 50, 255] {
+    sample.archive.carry_out(sample.archive.plan(Policy { ..policy, max_width }))
+  }
+
+  expect sample.archive.widths() == [255] and sample.archive.has_true_parity()
+  drives = sample.archive.stripes()[0].layout.drives
+  expect sample.readable_without([drives[0], drives[254]]) == [0]
+}

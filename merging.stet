@@ -1,0 +1,150 @@
+// Carries out a plan, one small step at a time.
+//
+// A merge first writes all that the wide stripe needs, then swaps it for the narrow ones in the
+// catalog, and only then deletes what they no longer need. So between any two steps, each piece of
+// a file is in one complete stripe.
+
+part of stripes
+
+pub type Step = moved(Move) | wrote_parity | committed(Int) | deleted | skipped(Obstacle)
+
+// Why a merge was given up. A stripe has changed if it was merged or repaired after planning.
+pub type Obstacle = stripe_changed | stripe_warmed | drive_lost
+
+pub data Busy {}
+
+Busy is Shown {
+  fn text(self) -> Text { "the archive hasn't finished its last plan" }
+}
+
+// The merges that are left, and the shards that no stripe needs any more.
+type Run { jobs: Deque<Job> = Deque(), garbage: List<Address> = [] }
+
+// A merge, and what it has written so far: a copy for each of its first moves, and then P and Q.
+type Job { merge: Merge, moves: List<Move>, written: List<Address> = [] }
+
+// Plans merges of the archive's cold stripes, and changes nothing.
+pub fn Archive.plan(self, policy: Policy) -> Plan {
+  lost = List
+    .filled_by(@drives.count(), drive => Drive(drive))
+    .filter(drive => not @drives.is_working(drive))
+  planner.plan(@stripes(), policy, @drives.count(), lost) catch _ {
+    panic("the catalog's ids differ, and its drives exist")
+  }
+}
+
+// Carries out a whole plan.
+pub fn Archive.carry_out(edit self, plan: Plan) fails Busy {
+  @start(plan)
+  while @step() is not none {}
+}
+
+// Begins a plan, for `step` to carry out. The archive can be used as usual between steps.
+pub fn Archive.start(edit self, plan: Plan) fails Busy {
+  if not @run.jobs.is_empty() or not @run.garbage.is_empty() { fail Busy {} }
+
+  @run = Run {}
+  for merge in plan.merges { @run.jobs.push_back(Job { merge, moves: merge.moves() }) }
+}
+
+// Takes the plan's next step and says what it was, or returns none if there are no more.
+pub fn Archive.step(edit self) -> Step? {
+  if @run.garbage.pop() is some(address) {
+    @drives.delete(address)
+    return :deleted
+  }
+
+  // Anything may have happened since the last step, so each one asks again.
+  var job = try @run.jobs.pop_front()
+  if @obstacle(job.merge) is some(obstacle) {
+    @run.garbage.append(job.written)
+    return :skipped(obstacle)
+  }
+
+  if job.written.size == job.moves.size + 2 { return :committed(@commit(job)) }
+
+  step = @write_next(edit job)
+  @run.jobs.push_front(job)
+  step
+}
+
+// Even a loss that each narrow stripe survives stops a merge, since in the wide one they'd add up.
+fn Archive.obstacle(self, merge: Merge) -> Obstacle? {
+  for source in merge.sources {
+    entry = @catalog.get(source.id) else return :stripe_changed
+    if entry.layout != source.layout { return :stripe_changed }
+    if @popularity(entry) > merge.popularity_threshold { return :stripe_warmed }
+    if not @drives.are_working(entry.layout.drives) { return :drive_lost }
+  }
+
+  if @drives.are_working(merge.layout.drives) { none } else { :drive_lost }
+}
+
+fn Archive.write_next(edit self, edit job: Job) -> Step {
+  if job.moves.get(job.written.size) is some(move) {
+    shard = @drives.read(@data_addresses(job.merge)[move.position])
+    job.written.push(@drives.write(move.to, :data_shard, shard.value))
+    return :moved(move)
+  }
+
+  merged = @merged_parity(job.merge)
+  job.written.push(@drives.write(job.merge.layout.parity_drives()[0], :parity_shard, merged.p))
+  job.written.push(@drives.write(job.merge.layout.parity_drives()[1], :parity_shard, merged.q))
+  :wrote_parity
+}
+
+fn Archive.merged_parity(edit self, merge: Merge) -> Parity {
+  var merged: Parity? = none
+  for source in merge.sources {
+    entry = @catalog[source.id]
+    width = entry.layout.width()
+    p = @drives.read(entry.address(width))
+    q = @drives.read(entry.address(width + 1))
+    {
+      if edit merged is some(so_far) {
+        so_far.append(width, p.value, q.value)
+      } else {
+        merged = Parity(width, p.value, q.value)
+      }
+    } catch _ {
+      panic("the shards are of one size, and the wide stripe isn't too wide")
+    }
+  }
+
+  merged else panic("a merge has sources")
+}
+
+// Replaces the narrow stripes with the wide one, and returns its id. It doesn't touch the drives.
+fn Archive.commit(edit self, job: Job) -> Int {
+  var addresses = @data_addresses(job.merge)
+  for i, move in job.moves {
+    @run.garbage.push(replace(edit addresses[move.position], job.written[i]))
+  }
+
+  addresses.extend(job.written[job.moves.size..])
+
+  var pieces = List<Piece>()
+  for source in job.merge.sources {
+    entry = @catalog.swap_remove(source.id) else panic("the merge has no obstacle")
+    width = entry.layout.width()
+    @run.garbage.extend([entry.address(width), entry.address(width + 1)])
+    pieces.extend(entry.pieces)
+  }
+
+  stripe = @new_stripe_id()
+  for position, piece in pieces {
+    @files[piece.file].homes[piece.index] = Home { stripe, position }
+  }
+
+  serials = addresses.map(address => address.serial)
+  @catalog[stripe] = Entry { layout: job.merge.layout, pieces, serials }
+  stripe
+}
+
+// Where the wide stripe's data shards are before the merge.
+fn Archive.data_addresses(self, merge: Merge) -> List<Address> {
+  merge.sources.flat_map(source => {
+    entry = @catalog[source.id]
+    List.filled_by(entry.layout.width(), position => entry.address(position))
+  })
+}
