@@ -8,9 +8,6 @@ part of stripes
 
 pub type Step = moved(Move) | wrote_parity | committed(Int) | deleted | skipped(Obstacle)
 
-// Why a merge was given up. A stripe has changed if it was merged or repaired after planning.
-pub type Obstacle = stripe_changed | stripe_warmed | drive_lost
-
 pub data Busy {}
 
 Busy is Shown {
@@ -18,7 +15,7 @@ Busy is Shown {
 }
 
 // The merges that are left, and the shards that no stripe needs any more.
-type Run { jobs: Deque<Job> = Deque(), garbage: List<Address> = [] }
+type Run { jobs: Deque<Job> = Deque(), garbage: List<Address> = [], report: Report = Report {} }
 
 // A merge, and what it has written so far: a copy for each of its first moves, and then P and Q.
 type Job { merge: Merge, moves: List<Move>, written: List<Address> = [] }
@@ -34,10 +31,14 @@ pub fn Archive.plan(self, policy: Policy) -> Plan {
 }
 
 // Carries out a whole plan.
-pub fn Archive.carry_out(edit self, plan: Plan) fails Busy {
+pub fn Archive.carry_out(edit self, plan: Plan) -> Report fails Busy {
   @start(plan)
   while @step() is not none {}
+  @report()
 }
+
+// What the latest plan has saved and cost so far.
+pub fn Archive.report(self) -> Report { @run.report }
 
 // Begins a plan, for `step` to carry out. The archive can be used as usual between steps.
 pub fn Archive.start(edit self, plan: Plan) fails Busy {
@@ -58,12 +59,16 @@ pub fn Archive.step(edit self) -> Step? {
   var job = try @run.jobs.pop_front()
   if @obstacle(job.merge) is some(obstacle) {
     @run.garbage.append(job.written)
+    stripes = job.merge.sources.map(source => source.id)
+    @run.report.skipped.push(Skipped { stripes, obstacle })
     return :skipped(obstacle)
   }
 
   if job.written.size == job.moves.size + 2 { return :committed(@commit(job)) }
 
+  before = @drives.traffic
   step = @write_next(edit job)
+  @run.report.add_traffic(before, @drives.traffic)
   @run.jobs.push_front(job)
   step
 }
@@ -84,6 +89,7 @@ fn Archive.write_next(edit self, edit job: Job) -> Step {
   if job.moves.get(job.written.size) is some(move) {
     shard = @drives.read(@data_addresses(job.merge)[move.position])
     job.written.push(@drives.write(move.to, :data_shard, shard.value))
+    @run.report.shards_moved += 1
     return :moved(move)
   }
 
@@ -138,6 +144,12 @@ fn Archive.commit(edit self, job: Job) -> Int {
 
   serials = addresses.map(address => address.serial)
   @catalog[stripe] = Entry { layout: job.merge.layout, pieces, serials }
+
+  edit totals = @run.report
+  totals.merges += 1
+  totals.stripes_merged += job.merge.sources.size
+  totals.bytes_saved += 2 * (job.merge.sources.size - 1) * @shard_size
+  totals.data_bytes_merged += job.merge.layout.width() * @shard_size
   stripe
 }
 

@@ -8,6 +8,7 @@ import ./drives { Address, Drives, Kind }
 import ./parity { Parity, Width }
 import ./placement
 import ./planner
+import ./report
 
 pub type Drive = planner.Drive
 pub type Layout = planner.Layout
@@ -16,6 +17,9 @@ pub type Policy = planner.Policy
 pub type Plan = planner.Plan
 pub type Merge = planner.Merge
 pub type Move = planner.Move
+pub type Report = report.Report
+pub type Skipped = report.Skipped
+pub type Obstacle = report.Obstacle
 pub type ShardSize = Size where it >= 1
 
 // Files are numbered from 0, in the order that they were added.

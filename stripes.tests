@@ -216,10 +216,42 @@ test "a plan can't be carried out twice, or on top of another" {
 test "merged stripes can be merged again, up to the widest that there can be" {
   var sample = Sample(257, 3, [1020])
   for max_width in [6, 50, 255] {
-    sample.archive.carry_out(sample.archive.plan(Policy { ..policy, max_width }))
+    _ = sample.archive.carry_out(sample.archive.plan(Policy { ..policy, max_width }))
   }
 
   expect sample.archive.widths() == [255] and sample.archive.has_true_parity()
   drives = sample.archive.stripes()[0].layout.drives
   expect sample.readable_without([drives[0], drives[254]]) == [0]
+}
+
+test "the report sets the space saved against the bytes read" {
+  var archive = crowded().archive
+  before = archive.stored_bytes()
+  done = archive.carry_out(archive.plan(policy))
+  expect done.bytes_saved == before - archive.stored_bytes() and done.bytes_written == 12
+  expect "{done}" == """
+    merged 3 stripes into 1, and gave up 0 merges
+    saved 16 bytes by reading 28
+      24 of parity
+      4 of data, to move 1 shard
+    encoding afresh would have read 24
+    """
+}
+
+test "a merge with nothing to move reads no data" {
+  var archive = Sample(8, 2, [8, 7, 5]).archive
+  done = archive.carry_out(archive.plan(policy))
+  expect done.merges == 1 and done.parity_bytes_read == 24
+  expect done.data_bytes_read == 0 and archive.drives.traffic.data_read == 0
+}
+
+test "a merge that's given up saves nothing, but its reads count and a download's don't" {
+  var archive = crowded().archive
+  archive.run_for(1)
+  _ = archive.read(0)
+  archive.set_popularity(0, 6)
+  _ = archive.remaining_steps()
+  skipped = Skipped { stripes: [0, 1, 2], obstacle: :stripe_warmed }
+  expect archive.report()
+    == Report { skipped: [skipped], data_bytes_read: 4, shards_moved: 1, bytes_written: 4 }
 }

@@ -1,0 +1,53 @@
+// What carrying out a plan saved, and what it cost.
+
+import ./drives { Traffic }
+
+// Why a merge was given up. A stripe has changed if it was merged or repaired after planning.
+pub type Obstacle = stripe_changed | stripe_warmed | drive_lost
+
+// A merge that was given up, with the ids of its narrow stripes.
+pub data Skipped { stripes: List<Int>, obstacle: Obstacle }
+
+// The reads and writes are those that the drives counted, even for merges that were given up.
+pub data Report {
+  merges: Int = 0,
+  stripes_merged: Int = 0,
+  skipped: List<Skipped> = [],
+
+  // The parity that's no longer needed.
+  bytes_saved: Int = 0,
+
+  // The data in the merged stripes, all of which encoding them afresh would have read.
+  data_bytes_merged: Int = 0,
+
+  parity_bytes_read: Int = 0,
+
+  // Data is only read to move it.
+  data_bytes_read: Int = 0,
+  shards_moved: Int = 0,
+  bytes_written: Int = 0,
+}
+
+pub fn Report.bytes_read(self) -> Int { @parity_bytes_read + @data_bytes_read }
+
+// Adds what the drives did between two readings of their counters.
+internal fn Report.add_traffic(edit self, before: Traffic, after: Traffic) {
+  @parity_bytes_read += after.parity_read - before.parity_read
+  @data_bytes_read += after.data_read - before.data_read
+  @bytes_written += after.written - before.written
+}
+
+pub Report is Shown {
+  fn text(self) -> Text {
+    merged = @stripes_merged.with_noun("stripe", "stripes")
+    skipped = @skipped.size.with_noun("merge", "merges")
+    moved = @shards_moved.with_noun("shard", "shards")
+    """
+      merged {merged} into {@merges}, and gave up {skipped}
+      saved {@bytes_saved.with_commas()} bytes by reading {@bytes_read().with_commas()}
+        {@parity_bytes_read.with_commas()} of parity
+        {@data_bytes_read.with_commas()} of data, to move {moved}
+      encoding afresh would have read {@data_bytes_merged.with_commas()}
+      """
+  }
+}
