@@ -12,7 +12,8 @@ fn Sample.new(drive_count: Size, width: Width, sizes: [Size]) -> Sample {
 fn Sample.add(edit self, size: Size, width: Width, popularity: Int) {
   var rng = random.new(@files.size)
   bytes = rng.bytes(size)
-  expect @archive.add(bytes, width, popularity) == @files.size
+  file = @archive.add(bytes, width, popularity)
+  expect file == @files.size
   @files.push(bytes)
 }
 
@@ -254,4 +255,67 @@ test "a merge that's given up saves nothing, but its reads count and a download'
   skipped = Skipped { stripes: [0, 1, 2], obstacle: :stripe_warmed }
   expect archive.report()
     == Report { skipped: [skipped], data_bytes_read: 4, shards_moved: 1, bytes_written: 4 }
+}
+
+// Takes one step of a plan, and checks the rules that are about single steps.
+fn Sample.checked_step(edit self, popularities: [Int]) {
+  before = copy self
+  step = @archive.step()
+  readable = @readable_without([])
+  expect before.readable_without([]).all(file => readable.has(file))
+  expect @archive.has_true_parity()
+
+  data_read = @archive.drives.traffic.data_read - before.archive.drives.traffic.data_read
+  expect data_read == if step is some(:moved(_)) { 4 } else { 0 }
+
+  for id, entry in before.archive.catalog {
+    if entry.pieces.any(piece => popularities[piece.file] > 5) {
+      expect @archive.catalog.get(id) == entry
+    }
+  }
+}
+
+test "the rules hold whatever happens between steps" (seed: Int) {
+  set_time_limit(120s)
+  var rng = random.new(seed), sample = Sample(6 + rng.below(6), 1, [])
+  var popularities = List<Int>(), losses_since_repair = 0
+  for _ in 0..6 {
+    popularities.push(rng.below(7))
+    sample.add(rng.below(20), 1 + rng.below(3), popularities[popularities.size - 1])
+  }
+
+  // A plan may be started long after it was made.
+  var plan = sample.archive.plan(policy)
+  sample.archive.start(plan)
+  for _ in 0..80 {
+    match rng.below(24) {
+      0 => {
+        sample.archive.lose_drive(rng.below(sample.archive.drives.count()))
+        losses_since_repair += 1
+      }
+      1 => {
+        sample.archive.repair() catch _ { continue }
+        losses_since_repair = 0
+      }
+      2 => _ = sample.archive.add_drive()
+      3 | 4 => {
+        file = rng.below(popularities.size)
+        popularities[file] = rng.below(8)
+        sample.archive.set_popularity(file, popularities[file])
+      }
+      5 | 6 => plan = sample.archive.plan(Policy { ..policy, max_width: 2 + rng.below(9) })
+      7 | 8 | 9 => sample.archive.start(plan) catch Busy {} {}
+      10 => {
+        sample.add(rng.below(20), 1 + rng.below(3), 0) catch :too_few_drives(_) { continue }
+        popularities.push(0)
+      }
+      else => sample.checked_step(popularities)
+    }
+
+    if losses_since_repair <= 2 { expect sample.readable_without([]).size == sample.files.size }
+  }
+
+  _ = sample.archive.remaining_steps()
+  expect sample.archive.is_tidy()
+  if losses_since_repair == 0 { expect sample.survives_any_two_losses() }
 }
