@@ -24,8 +24,8 @@ test power_of_two {
   255 => 1
 }
 
-test "the powers of two within one period all differ" {
-  expect Set.of(List.filled_by(period, n => power_of_two(n))).size == period
+test "the first 255 powers of two all differ" {
+  expect Set.of(List.filled_by(255, n => power_of_two(n))).size == 255
 }
 
 test "every nonzero byte has an inverse" {

@@ -44,29 +44,66 @@ pub fn Parity.new(width: Int, take p: List<u8>, take q: List<u8>) -> Parity fail
 
 // Computes a stripe's parity from its data shards.
 pub fn encode(shards: [[u8]]) -> Parity fails Error {
+  claim succeeds
+    == (1 <= shards.size <= 255 and every shard in shards { shard.size == shards[0].size })
+  claim if succeeds { result.is_of(shards) }
+
   width = check_width(shards.size)
   size = shards[0].size
   if shards.any(shard => shard.size != size) { fail :unequal_sizes }
 
   var p = List.filled(size, u8(0)), q = List.filled(size, u8(0))
-  for start in 0..size by tile_size {
+  var start = 0
+  while start < size {
+    invariant every i in 0..start { p[i] == p_byte(shards, i) and q[i] == q_byte(shards, i) }
+    invariant every i in start..size { p[i] == 0 and q[i] == 0 }
+
     end = min(start + tile_size, size)
-    for shard in reverse shards {
-      kernels.prepend(edit p[start..end], edit q[start..end], shard[start..end])
-    }
+    encode_tile(shards, start, edit p[start..end], edit q[start..end])
+    start = end
   }
 
   Parity { width, p, q }
 }
 
+// Encodes the bytes from `start` on into p and q, which begin as zeros.
+fn encode_tile(shards: [[u8]], start: Size, edit p: [u8], edit q: [u8]) {
+  proved require q.size == p.size, every shard in shards { start + p.size <= shard.size }
+  proved require every i in 0..p.size { p[i] == 0 and q[i] == 0 }
+  claim every i in 0..p.size {
+    p[i] == p_byte(shards, start + i) and q[i] == q_byte(shards, start + i)
+  }
+
+  for at, shard in reverse shards {
+    invariant every i in 0..p.size { p[i] == p_byte(shards[at..], start + i) }
+    invariant every i in 0..p.size { q[i] == q_byte(shards[at..], start + i) }
+
+    kernels.prepend(edit p, edit q, shard[start..start + p.size])
+  }
+}
+
 // Merges in another stripe, given its width and its parity shards. Its data shards come after this
 // one's. It works in place, and changes nothing if it fails.
 pub fn Parity.append(edit self, width: Int, p: [u8], q: [u8]) fails Error {
+  claim succeeds == (1 <= width <= 255 - old @width and p.size == old @p.size and q.size == p.size)
+  claim if fails { identical(self, old self) }
+  claim if succeeds {
+    @width == old @width + width and @p.size == p.size and every i in 0..p.size {
+      @p[i] == (old @p)[i] ^ p[i] and @q[i] == (old @q)[i] ^ field.doubled(q[i], old @width)
+    }
+  }
+
   merged_width = check_width(@width + check_width(width))
   if p.size != @p.size or q.size != @q.size { fail :unequal_sizes }
 
   kernels.add(edit @p, p)
   kernels.add_scaled(edit @q, field.power_of_two(@width), q)
+  prove every x: u8 {
+    field.multiply(field.doubled(1, @width), x) == field.doubled(x, @width)
+  } by {
+    field.scaling_is_doubling(x, @width)
+  }
+
   @width = merged_width
 }
 
@@ -112,3 +149,20 @@ fn q_factor(position: Size, width: Width) -> u8 {
 }
 
 fn check_width(width: Int) -> Width fails Error { Width.of(width) else fail :bad_width(width) }
+
+// Whether this is the parity of these data shards, by the formulas at the top of the file.
+pub spec fn Parity.is_of(self, shards: [[u8]]) -> Bool {
+  @width == shards.size
+    and (every shard in shards { shard.size == @p.size })
+    and every i in 0..@p.size { @p[i] == p_byte(shards, i) and @q[i] == q_byte(shards, i) }
+}
+
+pub spec fn p_byte(shards: [[u8]], i: Int) -> u8 {
+  first = shards.first() else return 0
+  p_byte(shards[1..], i) ^ (first.get(i) else 0)
+}
+
+pub spec fn q_byte(shards: [[u8]], i: Int) -> u8 {
+  first = shards.first() else return 0
+  field.double(q_byte(shards[1..], i)) ^ (first.get(i) else 0)
+}
