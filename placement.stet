@@ -39,6 +39,11 @@ pub fn new_layout(width: Width, turn: Int, loads: Loads) -> Layout {
 // Lays out the stripe that several merge into, given all of their data drives and all of their
 // parity drives. There have to be enough working drives for it.
 pub fn merged_layout(data_drives: [Drive], parity_drives: [Drive], loads: Loads) -> Layout {
+  claim result.width() == data_drives.size
+
+  // A data shard stays where it is, unless an earlier one is on its drive.
+  claim every i, drive in data_drives { result.drives[i] == drive or data_drives[..i].has(drive) }
+
   // Parity is written afresh, so it's the one to give way when it shares a drive with data.
   var taken = copy data_drives
   reusable = parity_drives.sorted_by(drive => loads.drives[drive].shards)

@@ -35,6 +35,14 @@ pub type Merge {
   pub readonly layout: Layout,
   pub readonly popularity_threshold: Int,
 }
+  claim every source in @sources { source.popularity <= @popularity_threshold }
+  claim moves_only_clashes(data_drives(@sources), @layout)
+
+// Whether a layout keeps each data shard on its drive, unless an earlier one is there too.
+spec fn moves_only_clashes(before: [Drive], after: Layout) -> Bool {
+  after.width() == before.size
+    and every i, drive in before { after.drives[i] == drive or before[..i].has(drive) }
+}
 
 // The position is the data shard's in the wide stripe.
 pub data Move { position: Size, from: Drive, to: Drive }
@@ -54,10 +62,19 @@ Error is Shown {
 // Nothing is put on a lost drive, and a stripe with a shard on one is left for after its repair.
 pub fn plan(stripes: [Stripe], policy: Policy, drive_count: Size, lost_drives: [Drive] = []) -> Plan
     fails Error {
+  claim if succeeds {
+    every merge in result.merges {
+      merge.popularity_threshold == policy.popularity_threshold
+        and every source in merge.sources { stripes.has(source) }
+    }
+  }
+
   var loads = count_loads(stripes, drive_count, lost_drives)
   max_width = min(policy.max_width, loads.working_count() - 2)
   var pools = List.filled_by(parity.max_width, i => Pool(i + 1))
   for index, stripe in stripes {
+    invariant are_cold(pools, stripes, policy)
+
     is_whole = stripe.layout.drives.all(drive => not loads.drives[drive].is_lost)
     if is_whole and stripe.popularity <= policy.popularity_threshold {
       pools[stripe.layout.width() - 1].add(index, stripe.layout.data_drives())
@@ -66,7 +83,9 @@ pub fn plan(stripes: [Stripe], policy: Policy, drive_count: Size, lost_drives: [
 
   var merges = List<Merge>(), is_occupied = List.filled(drive_count, false)
   loop {
-    sources = take_group(edit pools, stripes, max_width, policy.search_limit, edit is_occupied)
+    invariant are_cold(pools, stripes, policy)
+
+    sources = take_group(edit pools, stripes, max_width, policy, edit is_occupied)
     if sources.is_empty() { return Plan { merges } }
     if sources.size == 1 { continue }
 
@@ -117,13 +136,19 @@ fn take_group(
   edit pools: [Pool],
   stripes: [Stripe],
   max_width: Int,
-  search_limit: SearchLimit,
+  policy: Policy,
   edit is_occupied: [Bool],
 ) -> List<Stripe> {
+  proved require are_cold(pools, stripes, policy)
+  claim are_cold(pools, stripes, policy)
+  claim every stripe in result {
+    stripes.has(stripe) and stripe.popularity <= policy.popularity_threshold
+  }
+
   var group = List<Stripe>(), room = max_width
   for width in reverse 1..max_width + 1 {
     while width <= room and not pools[width - 1].is_empty() {
-      stripe = stripes[pools[width - 1].take_best(is_occupied, search_limit)]
+      stripe = stripes[pools[width - 1].take_best(is_occupied, policy.search_limit)]
       for drive in stripe.layout.data_drives() { is_occupied[drive] = true }
       group.push(stripe)
       room -= width
@@ -135,4 +160,12 @@ fn take_group(
   }
 
   group
+}
+
+spec fn are_cold(pools: [Pool], stripes: [Stripe], policy: Policy) -> Bool {
+  every pool in pools {
+    every index in pool.members {
+      index < stripes.size and stripes[index].popularity <= policy.popularity_threshold
+    }
+  }
 }

@@ -5,7 +5,12 @@ import ./layout { Drive }
 import ./parity { Width }
 
 // The members' data drives are stored end to end, so that a search follows no pointers.
-pub type Pool { width: Width, members: List<Size>, drives: List<Drive>, rng: random.Rng }
+pub type Pool {
+  width: Width,
+  pub readonly members: List<Size>,
+  drives: List<Drive>,
+  rng: random.Rng,
+}
 
 // The seed is fixed, so the same stripes always get the same plan.
 pub fn Pool.new(width: Width) -> Pool {
@@ -26,6 +31,7 @@ pub fn Pool.add(edit self, member: Size, data_drives: [Drive]) {
 // another are often on the same drives.
 pub fn Pool.take_best(edit self, is_occupied: [Bool], search_limit: Int) -> Size {
   require not @is_empty(), search_limit >= 1
+  claim (old @members).has(result) and every member in @members { (old @members).has(member) }
 
   // If every search began at 0, the places that they look at would fill up with poor partners.
   stride = @members.size.ceil_div(search_limit)
