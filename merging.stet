@@ -50,6 +50,11 @@ pub fn Archive.start(edit self, plan: Plan) fails Busy {
 
 // Takes the plan's next step and says what it was, or returns none if there are no more.
 pub fn Archive.step(edit self) -> Step? {
+  claim result is some(:moved(_)) or @drives.traffic.data_read == old @drives.traffic.data_read
+
+  // Only a commit changes a stripe, and only when the merge is as safe as it was planned to be.
+  claim result is some(:committed(_)) or identical(@catalog, old @catalog)
+
   if @run.garbage.pop() is some(address) {
     @drives.delete(address)
     return :deleted
@@ -75,6 +80,8 @@ pub fn Archive.step(edit self) -> Step? {
 
 // Even a loss that each narrow stripe survives stops a merge, since in the wide one they'd add up.
 fn Archive.obstacle(self, merge: Merge) -> Obstacle? {
+  claim if result is none { @is_ready(merge) }
+
   for source in merge.sources {
     entry = @catalog.get(source.id) else return :stripe_changed
     if entry.layout != source.layout { return :stripe_changed }
@@ -100,6 +107,8 @@ fn Archive.write_next(edit self, edit job: Job) -> Step {
 }
 
 fn Archive.merged_parity(edit self, merge: Merge) -> Parity {
+  claim before Drives.read(_, address) { address.kind is :parity_shard }
+
   var merged: Parity? = none
   for source in merge.sources {
     entry = @catalog[source.id]
@@ -122,6 +131,8 @@ fn Archive.merged_parity(edit self, merge: Merge) -> Parity {
 
 // Replaces the narrow stripes with the wide one, and returns its id. It doesn't touch the drives.
 fn Archive.commit(edit self, job: Job) -> Int {
+  proved require @is_ready(job.merge)
+
   var addresses = @data_addresses(job.merge)
   for i, move in job.moves {
     @run.garbage.push(replace(edit addresses[move.position], job.written[i]))
@@ -159,4 +170,16 @@ fn Archive.data_addresses(self, merge: Merge) -> List<Address> {
     entry = @catalog[source.id]
     List.filled_by(entry.layout.width(), position => entry.address(position))
   })
+}
+
+// Whether the wide stripe's drives all work, and each narrow one is whole and has no hot file.
+spec fn Archive.is_ready(self, merge: Merge) -> Bool {
+  (every drive in merge.layout.drives { @drives.is_working(drive) })
+    and every source in merge.sources {
+      @catalog.get(source.id) is some(entry)
+        and (every drive in entry.layout.drives { @drives.is_working(drive) })
+        and every piece in entry.pieces {
+          piece.file < @files.size and @files[piece.file].popularity <= merge.popularity_threshold
+        }
+    }
 }

@@ -149,6 +149,10 @@ pub fn Archive.stripes(self) -> List<Stripe> {
 pub fn Archive.stored_bytes(self) -> Int { @drives.shard_count() * @shard_size }
 
 fn Archive.popularity(self, entry: Entry) -> Int {
+  claim every piece in entry.pieces {
+    piece.file < @files.size and @files[piece.file].popularity <= result
+  }
+
   var most = Int.min_value()
   for piece in entry.pieces { most = max(most, @files[piece.file].popularity) }
   most
