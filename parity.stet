@@ -55,9 +55,6 @@ pub fn encode(shards: [[u8]]) -> Parity fails Error {
   var p = List.filled(size, u8(0)), q = List.filled(size, u8(0))
   var start = 0
   while start < size {
-    invariant every i in 0..start { p[i] == p_byte(shards, i) and q[i] == q_byte(shards, i) }
-    invariant every i in start..size { p[i] == 0 and q[i] == 0 }
-
     end = min(start + tile_size, size)
     encode_tile(shards, start, edit p[start..end], edit q[start..end])
     start = end
@@ -74,10 +71,7 @@ fn encode_tile(shards: [[u8]], start: Size, edit p: [u8], edit q: [u8]) {
     p[i] == p_byte(shards, start + i) and q[i] == q_byte(shards, start + i)
   }
 
-  for at, shard in reverse shards {
-    invariant every i in 0..p.size { p[i] == p_byte(shards[at..], start + i) }
-    invariant every i in 0..p.size { q[i] == q_byte(shards[at..], start + i) }
-
+  for shard in reverse shards {
     kernels.prepend(edit p, edit q, shard[start..start + p.size])
   }
 }

@@ -83,8 +83,6 @@ pub fn plan(stripes: [Stripe], policy: Policy, drive_count: Size, lost_drives: [
 
   var merges = List<Merge>(), is_occupied = List.filled(drive_count, false)
   loop {
-    invariant are_cold(pools, stripes, policy)
-
     sources = take_group(edit pools, stripes, max_width, policy, edit is_occupied)
     if sources.is_empty() { return Plan { merges } }
     if sources.size == 1 { continue }

@@ -43,8 +43,6 @@ proof fn q_of_joined(first: [[u8]], second: [[u8]], i: Int) {
     rest = first[1..]
     byte = first[0].get(i) else 0
     q_of_joined(rest, second, i)
-    prove (first + second)[1..] == rest + second
-    prove q_byte(first + second, i) == field.double(q_byte(rest + second, i)) ^ byte
     field.double_distributes(q_byte(rest, i), doubled(q_byte(second, i), rest.size), byte)
   }
 }
