@@ -4,6 +4,7 @@
 - **What is popularity?** The spec gives no measure. Here it's a whole number that the caller sets for each file, such as last month's downloads, and a stripe is as popular as its most popular file. A stripe exactly at the threshold counts as cold.
 - **May a move read a data shard?** The spec says that computing merged parity reads none, and also that shards move. A move has to read the shard that it copies, so the report counts those bytes apart from the parity's.
 - **How wide is wide?** The caller says. Wider stripes cost more to repair, so there's no default.
+- **What is the space saved, partway through a plan?** Here it's what the plan has deleted less what it has written, so it's negative until the first merge has deleted enough. A shard that goes with a lost drive was never deleted, so it isn't counted as saved.
 
 ## Rules that must always hold
 1. A merged stripe's parity is exactly what I'd get by computing it from the data.

@@ -8,7 +8,7 @@ pub type Kind = data_shard | parity_shard
 // Each write gets a new serial number, so it can never replace a shard that's in use.
 pub data Address { drive: Drive, kind: Kind, serial: Int }
 
-pub data Traffic { data_read: Int = 0, parity_read: Int = 0, written: Int = 0 }
+pub data Traffic { data_read: Int = 0, parity_read: Int = 0, written: Int = 0, freed: Int = 0 }
 
 type Disk { is_lost: Bool = false, shards: Map<Address, Frozen<List<u8>>> = Map() }
 
@@ -66,5 +66,6 @@ pub fn Drives.write(edit self, drive: Drive, kind: Kind, take bytes: List<u8>) -
 
 // Does nothing if the shard's drive is lost.
 pub fn Drives.delete(edit self, address: Address) {
-  _ = @disks[address.drive].shards.swap_remove(address)
+  bytes = @disks[address.drive].shards.swap_remove(address) else return
+  @traffic.freed += bytes.size
 }

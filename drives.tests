@@ -13,8 +13,8 @@ test "a lost drive takes its shards with it" {
   drives.lose(0)
   expect not drives.is_working(0) and drives.is_working(1) and not drives.is_working(2)
   drives.delete(gone)
-  expect drives.shard_count() == 1
+  expect drives.shard_count() == 1 and drives.traffic.freed == 0
   drives.delete(kept)
-  expect drives.shard_count() == 0
+  expect drives.shard_count() == 0 and drives.traffic.freed == 1
   expect drives.add() == 2 and drives.is_working(2)
 }

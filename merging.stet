@@ -55,6 +55,13 @@ pub fn Archive.step(edit self) -> Step? {
   // Only a commit changes a stripe, and only when the merge is as safe as it was planned to be.
   claim result is some(:committed(_)) or identical(@catalog, old @catalog)
 
+  before = @drives.traffic
+  step = @advance()
+  @run.report.add_traffic(before, @drives.traffic)
+  step
+}
+
+fn Archive.advance(edit self) -> Step? {
   if @run.garbage.pop() is some(address) {
     @drives.delete(address)
     return :deleted
@@ -71,9 +78,7 @@ pub fn Archive.step(edit self) -> Step? {
 
   if job.written.size == job.moves.size + 2 { return :committed(@commit(job)) }
 
-  before = @drives.traffic
   step = @write_next(edit job)
-  @run.report.add_traffic(before, @drives.traffic)
   @run.jobs.push_front(job)
   step
 }
@@ -159,7 +164,6 @@ fn Archive.commit(edit self, job: Job) -> Int {
   edit totals = @run.report
   totals.merges += 1
   totals.stripes_merged += job.merge.sources.size
-  totals.bytes_saved += 2 * (job.merge.sources.size - 1) * @shard_size
   totals.data_bytes_merged += job.merge.layout.width() * @shard_size
   stripe
 }

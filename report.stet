@@ -8,13 +8,15 @@ pub type Obstacle = stripe_changed | stripe_warmed | drive_lost
 // A merge that was given up, with the ids of its narrow stripes.
 pub data Skipped { stripes: List<Int>, obstacle: Obstacle }
 
-// The reads and writes are those that the drives counted, even for merges that were given up.
+// The bytes saved, read and written are those that the drives counted, even for merges that were
+// given up.
 pub data Report {
   merges: Int = 0,
   stripes_merged: Int = 0,
   skipped: List<Skipped> = [],
 
-  // The parity that's no longer needed.
+  // What the plan has deleted, less what it has written. A merge writes before it deletes, so this
+  // can be negative.
   bytes_saved: Int = 0,
 
   // The data in the merged stripes, all of which encoding them afresh would have read.
@@ -35,6 +37,7 @@ internal fn Report.add_traffic(edit self, before: Traffic, after: Traffic) {
   @parity_bytes_read += after.parity_read - before.parity_read
   @data_bytes_read += after.data_read - before.data_read
   @bytes_written += after.written - before.written
+  @bytes_saved += (after.freed - before.freed) - (after.written - before.written)
 }
 
 pub Report is Shown {

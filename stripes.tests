@@ -257,6 +257,29 @@ test "a merge that's given up saves nothing, but its reads count and a download'
     == Report { skipped: [skipped], data_bytes_read: 4, shards_moved: 1, bytes_written: 4 }
 }
 
+test "space is saved only as the old shards are deleted" {
+  var archive = crowded().archive, saved = List<Int>()
+  archive.run_for(0)
+  while archive.step() is not none {
+    expect archive.report().bytes_saved == 48 - archive.stored_bytes()
+    saved.push(archive.report().bytes_saved)
+  }
+
+  expect saved == [-4, -12, -12, -8, -4, 0, 4, 8, 12, 16]
+}
+
+test "an old shard that's lost with its drive doesn't count as saved" {
+  var archive = Sample(8, 2, [8, 8]).archive
+  archive.run_for(2)
+  [wide] = archive.stripes() else panic("the merge has committed")
+  for drive in 0..8 {
+    if not wide.layout.drives.has(drive) { archive.lose_drive(drive) }
+  }
+
+  expect archive.remaining_steps() == List.filled(4, Step.deleted)
+  expect archive.report().bytes_saved == 0
+}
+
 // Takes one step of a plan, and checks the rules that are about single steps.
 fn Sample.checked_step(edit self, popularities: [Int]) {
   before = copy self
