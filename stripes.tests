@@ -191,6 +191,25 @@ test "a stripe that warms up before the commit is left as it was" {
   expect archive.stripes().map(stripe => stripe.layout) == layouts and archive.is_tidy()
 }
 
+test "a merged stripe is as popular as its most popular file, wherever that is in it" {
+  var sample = crowded()
+  _ = sample.archive.carry_out(sample.archive.plan(policy))
+  sample.add(4, 1, 0)
+  wider = Policy { ..policy, max_width: 7 }
+  expect sample.archive.plan(wider).merges.size == 1
+
+  sample.archive.set_popularity(each(0..3), 6)
+  expect sample.archive.stripes().map(stripe => stripe.popularity) == [6, 0]
+  expect sample.archive.plan(wider).merges.is_empty()
+}
+
+test "a plan that's made while a drive is lost is carried out in full" {
+  var archive = Sample(12, 2, [48]).archive
+  archive.lose_drive(each(0..12))
+  done = archive.carry_out(archive.plan(Policy { ..policy, max_width: 4 }))
+  expect done.merges == 2 and done.skipped.is_empty()
+}
+
 test "giving up a merge doesn't delete a shard that a repair put beside its copy" {
   var sample = crowded()
   sample.archive.run_for(0)
@@ -280,6 +299,60 @@ test "an old shard that's lost with its drive doesn't count as saved" {
   expect archive.report().bytes_saved == 0
 }
 
+test "a report adds up all the merges of its own plan, and no others" {
+  var archive = Sample(12, 2, [64]).archive
+  for (max_width, merges) in [(4, 4), (8, 2)] {
+    before = copy archive
+    plan = archive.plan(Policy { ..policy, max_width })
+    done = archive.carry_out(plan)
+    shards_moved = plan.merges.sum(merge => Int(merge.moves().size))
+    expect done == Report {
+      merges,
+      stripes_merged: 2 * merges,
+      bytes_saved: before.stored_bytes() - archive.stored_bytes(),
+      data_bytes_merged: 64,
+      parity_bytes_read: 16 * merges,
+      data_bytes_read: 4 * shards_moved,
+      shards_moved,
+      bytes_written: archive.drives.traffic.written - before.drives.traffic.written,
+    }
+  }
+}
+
+// What the report should say after a step, going by how the drives and the stripes have changed.
+fn expected_report(before: Archive, after: Archive, step: Step?) -> Report {
+  var expected = before.report()
+  (was, now) = (before.drives.traffic, after.drives.traffic)
+  expected.bytes_saved += before.stored_bytes() - after.stored_bytes()
+  expected.parity_bytes_read += now.parity_read - was.parity_read
+  expected.data_bytes_read += now.data_read - was.data_read
+  expected.shards_moved += (now.data_read - was.data_read) / 4
+  expected.bytes_written += now.written - was.written
+
+  made = after.stripes().filter(stripe => not before.catalog.has(stripe.id))
+  expected.merges += made.size
+  expected.data_bytes_merged += made.sum(stripe => 4 * stripe.layout.width())
+  expected.stripes_merged += before.stripes().count(stripe => not after.catalog.has(stripe.id))
+  if step is some(:skipped(obstacle)) {
+    stripes = before.run.jobs[0].merge.sources.map(source => source.id)
+    expected.skipped.push(Skipped { stripes, obstacle })
+  }
+
+  expected
+}
+
+// Makes a plan, and checks that the stripes are described truly and that nothing is in its way.
+fn Sample.checked_plan(self, max_width: Width, popularities: [Int]) -> Plan {
+  for stripe in @archive.stripes() {
+    pieces = @archive.catalog[stripe.id].pieces
+    expect pieces.map(piece => popularities[piece.file]).max() == stripe.popularity
+  }
+
+  plan = @archive.plan(Policy { ..policy, max_width })
+  expect plan.merges.all(merge => @archive.obstacle(merge) is none)
+  plan
+}
+
 // Takes one step of a plan, and checks the rules that are about single steps.
 fn Sample.checked_step(edit self, popularities: [Int]) {
   before = copy self
@@ -287,6 +360,7 @@ fn Sample.checked_step(edit self, popularities: [Int]) {
   readable = @readable_without([])
   expect before.readable_without([]).all(file => readable.has(file))
   expect @archive.has_true_parity()
+  expect @archive.report() == expected_report(before.archive, @archive, step)
 
   data_read = @archive.drives.traffic.data_read - before.archive.drives.traffic.data_read
   expect data_read == if step is some(:moved(_)) { 4 } else { 0 }
@@ -326,8 +400,11 @@ test "the rules hold whatever happens between steps" (seed: Int) {
         popularities[file] = rng.below(8)
         sample.archive.set_popularity(file, popularities[file])
       }
-      5 | 6 => plan = sample.archive.plan(Policy { ..policy, max_width: 2 + rng.below(9) })
-      7 | 8 | 9 => sample.archive.start(plan) catch Busy {} {}
+      5 | 6 => plan = sample.checked_plan(2 + rng.below(9), popularities)
+      7 | 8 | 9 => {
+        sample.archive.start(plan) catch Busy {} { continue }
+        expect sample.archive.report() == Report {}
+      }
       10 => {
         sample.add(rng.below(20), 1 + rng.below(3), 0) catch :too_few_drives(_) { continue }
         popularities.push(0)
