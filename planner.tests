@@ -70,6 +70,33 @@ test "an impossible description is refused" {
   expect plan(stripes, policy, 3, [3]) fails :unknown_drive(3)
 }
 
+// Checks that each merge uses the emptiest drives that it could, once those before it are done.
+fn check_balance(stripes: [Stripe], merges: [Merge], working: [Drive]) {
+  var stored = copy stripes
+  for merge in merges {
+    loads = Map.of(working, drive => (drive, stored.count(other => other.layout.drives.has(drive))))
+    reusable = merge.sources.flat_map(source => source.layout.parity_drives())
+    for unused in working.filter(drive => not merge.layout.drives.has(drive)) {
+      for move in merge.moves() { expect loads[move.to] <= loads[unused] }
+
+      // For parity, a drive that had the old parity comes before an emptier one.
+      for drive in merge.layout.parity_drives() {
+        expect (not reusable.has(drive), loads[drive]) <= (not reusable.has(unused), loads[unused])
+      }
+    }
+
+    stored.retain(stripe => not merge.sources.has(stripe))
+    stored.push(Stripe { id: -1, layout: merge.layout, popularity: 0 })
+  }
+}
+
+test "each merge allows for the shards that earlier ones add and remove" {
+  stripes = stripes_on(List.filled(20, [0, 1, 2]) + List.filled(20, [0, 3, 4]))
+  merges = plan(stripes, Policy { ..policy, max_width: 2 }, 7).merges
+  expect merges.size == 20 and merges.all(merge => merge.moves().size == 1)
+  check_balance(stripes, merges, [0, 1, 2, 3, 4, 5, 6])
+}
+
 test "plans for random stripes keep every rule" (seed: Int) {
   var rng = random.new(seed)
   drive_count = 3 + rng.below(20)
@@ -86,8 +113,11 @@ test "plans for random stripes keep every rule" (seed: Int) {
     stripe.popularity <= 5 and not stripe.layout.drives.any(drive => lost.has(drive))
   })
 
+  merges = plan(stripes, chosen, drive_count, lost).merges
+  check_balance(stripes, merges, drives.filter(drive => not lost.has(drive)))
+
   var widths = List<Int>()
-  for merge in plan(stripes, chosen, drive_count, lost).merges {
+  for merge in merges {
     expect merge.sources.size >= 2
     for source in merge.sources {
       expect eligible.has(source)
