@@ -1,6 +1,8 @@
 // Arithmetic in GF(256), the field whose elements are bytes. Addition is xor, and products are
 // reduced by x^8 + x^4 + x^3 + x^2 + 1, as in RAID 6.
 
+part proofs/field
+
 pub inline fn double(x: u8) -> u8 {
   (x <<% 1) ^ (if x >= 0x80 { u8(0x1d) } else { 0 })
 }
@@ -44,25 +46,4 @@ pub fn inverse(x: u8) -> u8 {
 
 pub spec fn doubled(x: u8, times: Int) -> u8 {
   if times <= 0 { x } else { double(doubled(x, times - 1)) }
-}
-
-pub proof fn double_distributes(x: u8, y: u8, added: u8) {
-  claim (double(x ^ y) ^ added) == (double(x) ^ added) ^ double(y) by bits
-}
-
-pub proof fn product_splits(factor: u8, x: u8) {
-  claim multiply(factor, x) == multiply(factor, x & 15) ^ multiply(factor, x & 0xf0) by bits
-}
-
-proof fn double_commutes(factor: u8, x: u8) {
-  claim multiply(double(factor), x) == double(multiply(factor, x)) by bits
-}
-
-pub proof fn scaling_is_doubling(x: u8, times: Size) {
-  claim multiply(doubled(1, times), x) == doubled(x, times)
-
-  if times > 0 {
-    scaling_is_doubling(x, times - 1)
-    double_commutes(doubled(1, times - 1), x)
-  }
 }

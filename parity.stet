@@ -9,6 +9,8 @@
 
 pub module
 
+part proofs/parity
+
 import ./field
 import ./kernels
 
@@ -104,9 +106,21 @@ pub fn Parity.append(edit self, width: Int, p: [u8], q: [u8]) fails Error {
 // Takes a stripe's data shards followed by its P and Q, with none for each that's lost. Returns the
 // lost ones, in the same order.
 pub fn rebuild(shards: [[u8]?]) -> List<List<u8>> fails Error {
+  // Whichever two shards a stripe loses, they come back exactly.
+  claim every whole: List<List<u8>> {
+    if is_left_of(shards, whole) and lost_positions(shards).size <= 2 {
+      succeeds and result == lost_positions(shards).map(position => whole[position])
+    }
+  }
+
+  claim if lost_positions(shards).size > 2 { fails }
+  claim never panics
+
   width = check_width(shards.size - 2)
   var lost = List<Size>()
   for position, shard in shards {
+    invariant lost == lost_positions(shards[..position])
+
     if shard is none { lost.push(position) }
   }
 
@@ -116,14 +130,59 @@ pub fn rebuild(shards: [[u8]?]) -> List<List<u8>> fails Error {
   if survivors.any(shard => shard.size != size) { fail :unequal_sizes }
   if lost.is_empty() { return [] }
 
-  // Once all that survives is added up, each sum holds only the terms of the lost shards.
+  (p_sum, q_sum) = add_survivors(shards, size)
+  [first, second] = lost else return [if lost[0] <= width { p_sum } else { q_sum }]
+  separate(p_sum, q_sum, first, second, width)
+}
+
+// Once all that survives is added up, each sum holds only the terms of the lost shards.
+fn add_survivors(shards: [[u8]?], size: Size) -> (List<u8>, List<u8>) fails Error {
+  spec lost = lost_positions(shards)
+
+  claim every whole: List<List<u8>> {
+    if is_left_of(shards, whole) and whole[0].size == size {
+      succeeds and are_sums(result.0, result.1, whole, lost)
+    }
+  }
+
+  width = shards.size - 2
   zeros = List.filled(size, u8(0))
-  Parity { p, q, .. } = encode(shards[..width].map(shard => shard else zeros[..]))
+  filled = shards[..width].map(shard => shard else zeros[..])
+  Parity { p, q, .. } = encode(filled)
   var p_sum = p, q_sum = q
   if shards[width] is some(stored) { kernels.add(edit p_sum, stored) }
   if shards[width + 1] is some(stored) { kernels.add(edit q_sum, stored) }
+  prove every whole: List<List<u8>> {
+    if is_left_of(shards, whole) and whole[0].size == size { are_sums(p_sum, q_sum, whole, lost) }
+  } by {
+    prove every i in 0..size {
+      p_sum[i] == p_terms(whole, lost, i) and q_sum[i] == q_terms(whole, lost, i)
+    } by {
+      survivors_cancel(shards, whole, filled, i)
+    }
+  }
 
-  [first, second] = lost else return [if lost[0] <= width { p_sum } else { q_sum }]
+  (p_sum, q_sum)
+}
+
+// Finds two lost shards from the sums of their terms.
+fn separate(
+  take p_sum: List<u8>,
+  take q_sum: List<u8>,
+  first: Size,
+  second: Size,
+  width: Width,
+) -> List<List<u8>> {
+  proved require first < second < width + 2
+  claim every whole: List<List<u8>> {
+    if is_stripe(whole)
+        and whole.size == width + 2
+        and are_sums(p_sum, q_sum, whole, [first, second]) {
+      result == [whole[first], whole[second]]
+    }
+  }
+
+  proof two_terms_separate(p_sum, q_sum, first, second, width)
 
   // This cancels the first lost shard's term. If the second is Q, both are then known.
   kernels.add_scaled(edit q_sum, q_factor(first, width), p_sum)
@@ -131,7 +190,7 @@ pub fn rebuild(shards: [[u8]?]) -> List<List<u8>> fails Error {
 
   // Otherwise q_sum is now the second, times the sum of the two factors.
   divisor = q_factor(first, width) ^ q_factor(second, width)
-  var second_shard = zeros
+  var second_shard = List.filled(q_sum.size, u8(0))
   kernels.add_scaled(edit second_shard, field.inverse(divisor), q_sum)
   kernels.add(edit p_sum, second_shard)
   [p_sum, second_shard]
@@ -149,6 +208,34 @@ pub spec fn Parity.is_of(self, shards: [[u8]]) -> Bool {
   @width == shards.size
     and (every shard in shards { shard.size == @p.size })
     and every i in 0..@p.size { @p[i] == p_byte(shards, i) and @q[i] == q_byte(shards, i) }
+}
+
+// Whether these are 1 to 255 data shards of one size, followed by their P and Q.
+pub spec fn is_stripe(whole: [[u8]]) -> Bool {
+  width = whole.size - 2
+  1 <= width <= 255
+    and (every shard in whole { shard.size == whole[0].size })
+    and every i in 0..whole[0].size {
+      whole[width][i] == p_byte(whole[..width], i)
+        and whole[width + 1][i] == q_byte(whole[..width], i)
+    }
+}
+
+// Whether `whole` is a stripe, and `shards` is the same but for those that are lost.
+pub spec fn is_left_of(shards: [[u8]?], whole: [[u8]]) -> Bool {
+  is_stripe(whole)
+    and shards.size == whole.size
+    and every position, shard in shards { shard is none or shard == whole[position] }
+}
+
+pub spec fn lost_positions(shards: [[u8]?]) -> [Int] {
+  claim every position in result { 0 <= position < shards.size and shards[position] is none }
+  claim every position, shard in shards { shard is not none or result.has(position) }
+  claim every i in 1..result.size { result[i - 1] < result[i] }
+
+  if shards.size == 0 { return [] }
+  last = shards.size - 1
+  lost_positions(shards[..last]) + if shards[last] is none { [last] } else { [] }
 }
 
 pub spec fn p_byte(shards: [[u8]], i: Int) -> u8 {

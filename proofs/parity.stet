@@ -1,0 +1,169 @@
+// Why lost shards can be rebuilt. Each byte of a stripe meets two equations:
+//
+//   d0 + d1 + d2 + … + P = 0
+//   d0 + 2·d1 + 2²·d2 + … + Q = 0
+//
+// So in each, the surviving terms add up to the lost ones, and that's enough to find two unknowns.
+
+part of parity
+
+import /field { doubled, multiply }
+
+// Whether these are the sums of the lost shards' terms, in P's equation and in Q's.
+spec fn are_sums(p_sum: [u8], q_sum: [u8], whole: [[u8]], lost: [Int]) -> Bool {
+  (every shard in whole { shard.size == p_sum.size })
+    and q_sum.size == p_sum.size
+    and every i in 0..p_sum.size {
+      p_sum[i] == p_terms(whole, lost, i) and q_sum[i] == q_terms(whole, lost, i)
+    }
+}
+
+spec fn p_terms(whole: [[u8]], positions: [Int], i: Int) -> u8 {
+  last = positions.last() else return 0
+  others = p_terms(whole, positions[..positions.size - 1], i)
+  if last == whole.size - 1 { others } else { others ^ byte_at(whole, last, i) }
+}
+
+spec fn q_terms(whole: [[u8]], positions: [Int], i: Int) -> u8 {
+  last = positions.last() else return 0
+  others = q_terms(whole, positions[..positions.size - 1], i)
+  if last == whole.size - 2 { return others }
+  if last == whole.size - 1 { return others ^ byte_at(whole, last, i) }
+  others ^ doubled(byte_at(whole, last, i), last)
+}
+
+spec fn byte_at(shards: [[u8]], position: Int, i: Int) -> u8 {
+  shard = shards.get(position) else return 0
+  shard.get(i) else 0
+}
+
+proof fn last_term(shards: [[u8]], i: Int) {
+  spec last = shards.size - 1
+
+  require shards.size > 0
+
+  claim p_byte(shards, i) == p_byte(shards[..last], i) ^ byte_at(shards, last, i)
+  claim q_byte(shards, i) == q_byte(shards[..last], i) ^ doubled(byte_at(shards, last, i), last)
+
+  if last > 0 {
+    last_term(shards[1..], i)
+    field.sums_swap(p_byte(shards[..last][1..], i), byte_at(shards, last, i), byte_at(shards, 0, i))
+    prove shards[1..][..last - 1] == shards[..last][1..]
+    field.double_is_linear(
+      q_byte(shards[..last][1..], i),
+      doubled(byte_at(shards, last, i), last - 1),
+    )
+  }
+}
+
+proof fn next_terms(shards: [[u8]?], whole: [[u8]], i: Int) {
+  spec last = shards.size - 1
+  spec byte = if shards[last] is none { byte_at(whole, last, i) } else { u8(0) }
+  spec earlier = lost_positions(shards[..last])
+
+  require 0 < shards.size <= whole.size - 2
+
+  claim p_terms(whole, lost_positions(shards), i) == p_terms(whole, earlier, i) ^ byte
+  claim q_terms(whole, lost_positions(shards), i)
+    == q_terms(whole, earlier, i) ^ doubled(byte, last)
+
+  field.zero_stays(last)
+}
+
+// `filled` is the data shards, with zeros for each that's lost.
+proof fn data_cancels(shards: [[u8]?], whole: [[u8]], filled: [[u8]], i: Int, count: Int) {
+  spec lost = lost_positions(shards[..count])
+
+  require 0 <= count <= filled.size, shards.size == filled.size + 2, whole.size == shards.size
+  require every at in 0..filled.size {
+    byte_at(filled, at, i) == if shards[at] is none { 0 } else { byte_at(whole, at, i) }
+  }
+
+  claim p_terms(whole, lost, i) == p_byte(filled[..count], i) ^ p_byte(whole[..count], i)
+  claim q_terms(whole, lost, i) == q_byte(filled[..count], i) ^ q_byte(whole[..count], i)
+
+  if count > 0 {
+    data_cancels(shards, whole, filled, i, count - 1)
+    last_term(filled[..count], i)
+    last_term(whole[..count], i)
+    field.zero_stays(count - 1)
+    prove shards[..count][..count - 1] == shards[..count - 1]
+    prove filled[..count][..count - 1] == filled[..count - 1]
+    prove whole[..count][..count - 1] == whole[..count - 1]
+    last = count - 1
+    byte = byte_at(whole, last, i)
+    next_terms(shards[..count], whole, i)
+    field.sums_regroup(p_byte(filled[..last], i), p_byte(whole[..last], i), byte)
+    field.sums_regroup(q_byte(filled[..last], i), q_byte(whole[..last], i), doubled(byte, last))
+    cases shards[last] is none
+  }
+}
+
+proof fn survivors_cancel(shards: [[u8]?], whole: [[u8]], filled: [[u8]], i: Int) {
+  spec lost = lost_positions(shards)
+  spec width = filled.size
+
+  require is_left_of(shards, whole), shards.size == width + 2, 0 <= i < whole[0].size
+  require every at in 0..width {
+    byte_at(filled, at, i) == if shards[at] is none { 0 } else { byte_at(whole, at, i) }
+  }
+
+  claim p_terms(whole, lost, i)
+    == p_byte(filled, i) ^ (if shards[width] is some(p) { p[i] } else { 0 })
+  claim q_terms(whole, lost, i)
+    == q_byte(filled, i) ^ (if shards[width + 1] is some(q) { q[i] } else { 0 })
+
+  data_cancels(shards, whole, filled, i, width)
+  prove shards[..width + 1][..width] == shards[..width]
+  cases shards[width] is none, shards[width + 1] is none
+}
+
+proof fn two_terms_separate(p_sum: [u8], q_sum: [u8], first: Size, second: Size, width: Width) {
+  spec factor = q_factor(first, width)
+  spec divisor = factor ^ q_factor(second, width)
+
+  require first < second < width + 2
+
+  claim second == width + 1 or divisor != 0
+  claim every whole: List<List<u8>> {
+    every i in 0..p_sum.size {
+      if whole.size == width + 2 and are_sums(p_sum, q_sum, whole, [first, second]) {
+        scaled = q_sum[i] ^ multiply(factor, p_sum[i])
+        if second == width + 1 {
+          whole[first][i] == p_sum[i] and whole[second][i] == scaled
+        } else {
+          whole[second][i] == multiply(field.inverse(divisor), scaled)
+            and whole[first][i] == p_sum[i] ^ whole[second][i]
+        }
+      }
+    }
+  } by {
+    two_terms(whole, first, second, width, i)
+    if second <= width {
+      field.two_unknowns(
+        factor,
+        byte_at(whole, first, i),
+        q_factor(second, width),
+        byte_at(whole, second, i),
+      )
+    }
+  }
+
+  if second <= width { field.powers_differ(first, min(second, width - 1)) }
+}
+
+proof fn two_terms(whole: [[u8]], first: Size, second: Size, width: Width, i: Int) {
+  spec x = byte_at(whole, first, i)
+  spec y = byte_at(whole, second, i)
+  spec is_q = second == width + 1
+
+  require first < second < width + 2, whole.size == width + 2
+
+  claim p_terms(whole, [first, second], i) == if is_q { x } else { x ^ y }
+  claim q_terms(whole, [first, second], i)
+    == multiply(q_factor(first, width), x)
+      ^ (if is_q { y } else { multiply(q_factor(second, width), y) })
+
+  field.scaling_is_doubling(x, first)
+  field.scaling_is_doubling(y, second)
+}
