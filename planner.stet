@@ -37,6 +37,18 @@ pub type Merge {
 }
   claim every source in @sources { source.popularity <= @popularity_threshold }
   claim moves_only_clashes(data_drives(@sources), @layout)
+  claim @sources.size >= 2 and have_different_ids(@sources)
+  claim @layout.width() == total_width(@sources)
+
+internal spec fn total_width(stripes: [Stripe]) -> Int {
+  stripes.sum(stripe => stripe.layout.drives.size - 2)
+}
+
+spec fn have_different_ids(stripes: [Stripe]) -> Bool {
+  every i in 0..stripes.size {
+    every j in 0..i { stripes[i].id != stripes[j].id }
+  }
+}
 
 // Whether a layout keeps each data shard on its drive, unless an earlier one is there too.
 spec fn moves_only_clashes(before: [Drive], after: Layout) -> Bool {
@@ -65,6 +77,7 @@ pub fn plan(stripes: [Stripe], policy: Policy, drive_count: Size, lost_drives: [
   claim if succeeds {
     every merge in result.merges {
       merge.popularity_threshold == policy.popularity_threshold
+        and merge.layout.width() <= policy.max_width
         and every source in merge.sources { stripes.has(source) }
     }
   }
@@ -74,6 +87,9 @@ pub fn plan(stripes: [Stripe], policy: Policy, drive_count: Size, lost_drives: [
   var pools = List.filled_by(parity.max_width, i => Pool(i + 1))
   for index, stripe in stripes {
     invariant are_cold(pools, stripes, policy)
+    invariant every pool in pools {
+      every member in pool.members { member < index }
+    }
 
     is_whole = stripe.layout.drives.all(drive => not loads.drives[drive].is_lost)
     if is_whole and stripe.popularity <= policy.popularity_threshold {
@@ -106,10 +122,14 @@ pub fn Merge.moves(self) -> List<Move> {
 }
 
 fn data_drives(stripes: [Stripe]) -> List<Drive> {
+  claim result.size == total_width(stripes)
+
   stripes.flat_map(stripe => stripe.layout.data_drives())
 }
 
 fn count_loads(stripes: [Stripe], drive_count: Size, lost_drives: [Drive]) -> Loads fails Error {
+  claim if succeeds { have_different_ids(stripes) }
+
   var loads = Loads { drives: List.filled(drive_count, Load {}) }, ids = Set<Int>()
   for drive in lost_drives {
     edit load = loads.drives.get(drive) else fail :unknown_drive(drive)
@@ -137,15 +157,24 @@ fn take_group(
   policy: Policy,
   edit is_occupied: [Bool],
 ) -> List<Stripe> {
-  proved require are_cold(pools, stripes, policy)
+  proved require are_cold(pools, stripes, policy), have_different_ids(stripes)
   claim are_cold(pools, stripes, policy)
   claim every stripe in result {
     stripes.has(stripe) and stripe.popularity <= policy.popularity_threshold
   }
 
+  claim have_different_ids(result)
+  claim result.is_empty() or total_width(result) <= max_width
+
   var group = List<Stripe>(), room = max_width
   for width in reverse 1..max_width + 1 {
+    invariant have_different_ids(group) and have_left(group, pools, stripes)
+    invariant total_width(group) + room == max_width and (group.is_empty() or room >= 0)
+
     while width <= room and not pools[width - 1].is_empty() {
+      invariant have_different_ids(group) and have_left(group, pools, stripes)
+      invariant total_width(group) + room == max_width and (group.is_empty() or room >= 0)
+
       stripe = stripes[pools[width - 1].take_best(is_occupied, policy.search_limit)]
       for drive in stripe.layout.data_drives() { is_occupied[drive] = true }
       group.push(stripe)
@@ -160,10 +189,22 @@ fn take_group(
   group
 }
 
+// Whether each pool has only cold stripes of its own width.
 spec fn are_cold(pools: [Pool], stripes: [Stripe], policy: Policy) -> Bool {
+  every i, pool in pools {
+    every index in pool.members {
+      index < stripes.size
+        and stripes[index].popularity <= policy.popularity_threshold
+        and stripes[index].layout.width() == i + 1
+    }
+  }
+}
+
+// Whether no stripe of the group is still in a pool.
+spec fn have_left(group: [Stripe], pools: [Pool], stripes: [Stripe]) -> Bool {
   every pool in pools {
     every index in pool.members {
-      index < stripes.size and stripes[index].popularity <= policy.popularity_threshold
+      index < stripes.size and every stripe in group { stripe.id != stripes[index].id }
     }
   }
 }

@@ -11,6 +11,9 @@ pub type Pool {
   drives: List<Drive>,
   rng: random.Rng,
 }
+  claim every i in 0..@members.size {
+    every j in 0..i { @members[i] != @members[j] }
+  }
 
 // The seed is fixed, so the same stripes always get the same plan.
 pub fn Pool.new(width: Width) -> Pool {
@@ -21,6 +24,7 @@ pub fn Pool.is_empty(self) -> Bool { @members.is_empty() }
 
 pub fn Pool.add(edit self, member: Size, data_drives: [Drive]) {
   require data_drives.size == @width
+  proved require not @members.has(member)
 
   @members.push(member)
   @drives.extend(data_drives)
@@ -32,6 +36,7 @@ pub fn Pool.add(edit self, member: Size, data_drives: [Drive]) {
 pub fn Pool.take_best(edit self, is_occupied: [Bool], search_limit: Int) -> Size {
   require not @is_empty(), search_limit >= 1
   claim (old @members).has(result) and every member in @members { (old @members).has(member) }
+  claim not @members.has(result)
 
   // If every search began at 0, the places that they look at would fill up with poor partners.
   stride = @members.size.ceil_div(search_limit)
