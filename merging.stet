@@ -98,6 +98,8 @@ fn Archive.obstacle(self, merge: Merge) -> Obstacle? {
 }
 
 fn Archive.write_next(edit self, edit job: Job) -> Step {
+  proved require @is_ready(job.merge)
+
   if job.moves.get(job.written.size) is some(move) {
     shard = @drives.read(@data_addresses(job.merge)[move.position])
     job.written.push(@drives.write(move.to, :data_shard, shard.value))
@@ -136,8 +138,13 @@ fn Archive.merged_parity(edit self, merge: Merge) -> Parity {
 
 // Replaces the narrow stripes with the wide one, and returns its id. It doesn't touch the drives.
 fn Archive.commit(edit self, job: Job) -> Int {
-  proved require @is_ready(job.merge)
+  proved require @is_ready(job.merge), job.written.size == job.moves.size + 2
 
+  spec homes = origins(job.merge.sources)
+  spec whole = parity.stripe_of(shards_at(@catalog, homes))
+  proof parity.makes_stripe(shards_at(@catalog, homes), @shard_size)
+
+  stripe = @new_stripe_id()
   var addresses = @data_addresses(job.merge)
   for i, move in job.moves {
     @run.garbage.push(replace(edit addresses[move.position], job.written[i]))
@@ -145,21 +152,11 @@ fn Archive.commit(edit self, job: Job) -> Int {
 
   addresses.extend(job.written[job.moves.size..])
 
-  var pieces = List<Piece>()
-  for source in job.merge.sources {
-    entry = @catalog.swap_remove(source.id) else panic("the merge has no obstacle")
-    width = entry.layout.width()
-    @run.garbage.extend([entry.address(width), entry.address(width + 1)])
-    pieces.extend(entry.pieces)
-  }
-
-  stripe = @new_stripe_id()
-  for position, piece in pieces {
-    @files[piece.file].homes[piece.index] = Home { stripe, position }
-  }
-
+  pieces = remove_sources(edit @catalog, job.merge.sources, edit @run.garbage)
+  rehouse(edit @files, pieces, stripe)
   serials = addresses.map(address => address.serial)
-  @catalog[stripe] = Entry { layout: job.merge.layout, pieces, serials }
+  @catalog[stripe] = Entry { layout: job.merge.layout, pieces, serials, shards: proof_only(whole) }
+  proof merging_houses(old @files, @files, old @catalog, @catalog, job.merge.sources, stripe)
 
   edit totals = @run.report
   totals.merges += 1
@@ -168,17 +165,81 @@ fn Archive.commit(edit self, job: Job) -> Int {
   stripe
 }
 
+// Removes the narrow stripes, makes their parity garbage, and returns their pieces.
+fn remove_sources(
+  edit catalog: Catalog,
+  sources: [Stripe],
+  edit garbage: List<Address>,
+) -> List<Piece> {
+  spec homes = origins(sources)
+
+  proved require has_sources(catalog, sources)
+  claim result.size == homes.size
+    and every i, home in homes { piece_at(old catalog, home) == result[i] }
+  claim every id: Int {
+    if is_source(sources, id) {
+      not catalog.has(id)
+    } else {
+      identical(catalog.get(id), (old catalog).get(id))
+    }
+  }
+
+  var pieces = List<Piece>()
+  for done, source in sources {
+    invariant pieces.size == origins(sources[..done]).size
+    invariant every i, home in origins(sources[..done]) { piece_at(old catalog, home) == pieces[i] }
+    invariant every id: Int {
+      if is_source(sources[..done], id) {
+        not catalog.has(id)
+      } else {
+        identical(catalog.get(id), (old catalog).get(id))
+      }
+    }
+
+    entry = catalog.swap_remove(source.id) else panic("the merge has no obstacle")
+    width = entry.layout.width()
+    garbage.extend([entry.address(width), entry.address(width + 1)])
+    pieces.extend(entry.pieces)
+  }
+
+  pieces
+}
+
+// Notes that these pieces are now in this stripe.
+fn rehouse(edit files: List<File>, pieces: [Piece], stripe: Int) {
+  claim are_rehoused(old files, files, pieces, stripe)
+
+  for position, piece in pieces {
+    invariant are_rehoused(old files, files, pieces[..position], stripe)
+
+    files[piece.file].homes[piece.index] = Home { stripe, position }
+  }
+}
+
 // Where the wide stripe's data shards are before the merge.
 fn Archive.data_addresses(self, merge: Merge) -> List<Address> {
-  merge.sources.flat_map(source => {
+  proved require has_sources(@catalog, merge.sources)
+  claim result.size == origins(merge.sources).size
+  claim every i, home in origins(merge.sources) { address_at(@catalog, home) == result[i] }
+
+  var addresses = List<Address>()
+  for done, source in merge.sources {
+    invariant addresses.size == origins(merge.sources[..done]).size
+    invariant every i, home in origins(merge.sources[..done]) {
+      address_at(@catalog, home) == addresses[i]
+    }
+
     entry = @catalog[source.id]
-    List.filled_by(entry.layout.width(), position => entry.address(position))
-  })
+    addresses.append(List.filled_by(entry.layout.width(), position => entry.address(position)))
+  }
+
+  addresses
 }
 
 // Whether the wide stripe's drives all work, and each narrow one is whole and has no hot file.
 spec fn Archive.is_ready(self, merge: Merge) -> Bool {
-  (every drive in merge.layout.drives { @drives.is_working(drive) })
+  has_sources(@catalog, merge.sources)
+    and (every drive in merge.layout.drives { @drives.is_working(drive) })
     and every source in merge.sources {
       @catalog.get(source.id) is some(entry)
         and (every drive in entry.layout.drives { @drives.is_working(drive) })

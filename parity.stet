@@ -221,6 +221,14 @@ pub spec fn is_stripe(whole: [[u8]]) -> Bool {
     }
 }
 
+// These data shards, followed by their P and Q.
+pub spec fn stripe_of(shards: [[u8]]) -> [[u8]] {
+  size = shards.first()?.size else 0
+  p = range_list(0, size).map(i => p_byte(shards, i))
+  q = range_list(0, size).map(i => q_byte(shards, i))
+  shards + [p, q]
+}
+
 // Whether `whole` is a stripe, and `shards` is the same but for those that are lost.
 pub spec fn is_left_of(shards: [[u8]?], whole: [[u8]]) -> Bool {
   is_stripe(whole)

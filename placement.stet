@@ -30,6 +30,8 @@ pub fn Loads.emptiest(self, taken: [Drive]) -> Drive? {
 // Lays out a new stripe on the emptiest drives, of which there have to be enough. As in RAID, the
 // parity takes turns among them, so that merges free space on every drive.
 pub fn new_layout(width: Width, turn: Int, loads: Loads) -> Layout {
+  claim result.width() == width
+
   var drives = List<Drive>()
   for _ in 0..width + 2 { drives.push(spare_drive(loads, drives)) }
   first = turn.floor_mod(drives.size)

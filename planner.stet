@@ -44,7 +44,7 @@ internal spec fn total_width(stripes: [Stripe]) -> Int {
   stripes.sum(stripe => stripe.layout.drives.size - 2)
 }
 
-spec fn have_different_ids(stripes: [Stripe]) -> Bool {
+internal spec fn have_different_ids(stripes: [Stripe]) -> Bool {
   every i in 0..stripes.size {
     every j in 0..i { stripes[i].id != stripes[j].id }
   }

@@ -2,7 +2,7 @@
 
 pub module
 
-part merging
+part merging, invariants, proofs/archive
 
 import ./drives { Address, Drives, Kind }
 import ./parity { Parity, Width }
@@ -29,18 +29,32 @@ pub type Archive {
   pub readonly shard_size: ShardSize,
   drives: Drives,
   files: List<File> = [],
-  catalog: Map<Int, Entry> = Map(),
+  catalog: Catalog = Map(),
   next_stripe_id: Int = 0,
   run: Run = Run {},
 }
+  // These hold between any two calls. invariants.stet says what they mean.
+  claim every id, _ in @catalog { id < @next_stripe_id }
+  claim have_size(@catalog, @shard_size)
+  claim are_housed(@files, @catalog)
 
-// A file is cut into pieces of one shard each. `homes` says where each is.
-type File { size: Size, popularity: Int, homes: List<Home> }
+// A file is cut into pieces of one shard each. `homes` says where each is, and `shards` what it
+// held when the file was added.
+type File { size: Size, popularity: Int, homes: List<Home> = [], shards: Shards = proof_only([]) }
+  claim @shards.size == @homes.size
+
 data Home { stripe: Int, position: Size }
 data Piece { file: FileId, index: Size }
 
 // A stripe, with the piece that each data shard holds, and every shard's serial number.
-type Entry { layout: Layout, pieces: List<Piece>, serials: List<Int> }
+type Entry { layout: Layout, pieces: List<Piece>, serials: List<Int>, shards: Shards }
+  claim @serials.size == @layout.drives.size, @shards.size == @serials.size
+  claim @pieces.size == @serials.size - 2
+  claim parity.is_stripe(@shards)
+
+// What some shards should hold. It's only for proofs, and takes no space.
+type Shards = ProofOnly<List<List<u8>>>
+type Catalog = Map<Int, Entry>
 
 pub type Error =
   | unknown_file(FileId)
@@ -81,11 +95,9 @@ pub fn Archive.add(edit self, bytes: [u8], width: Width, popularity: Int) -> Fil
   if piece_count > 0 and @drives.loads().working_count() < needed { fail :too_few_drives(needed) }
 
   file = @files.size
-  @files.push(File { size: bytes.size, popularity, homes: [] })
+  @files.push(File { size: bytes.size, popularity })
   for first in 0..piece_count by width {
-    pieces = List.filled_by(min(width, piece_count - first), i => Piece { file, index: first + i })
-    stripe = @write_stripe(bytes, pieces)
-    for position in 0..pieces.size { @files[file].homes.push(Home { stripe, position }) }
+    @write_stripe(file, cut(bytes, first, min(width, piece_count - first), @shard_size))
   }
 
   file
@@ -158,22 +170,58 @@ fn Archive.popularity(self, entry: Entry) -> Int {
   most
 }
 
-// Writes these pieces of a file as a stripe on the emptiest drives, and returns its id.
-fn Archive.write_stripe(edit self, bytes: [u8], pieces: [Piece]) -> Int {
-  var shards = pieces.map(piece => copy bytes[piece.index * @shard_size..].first_items(@shard_size))
-  for edit shard in shards { shard.grow_to(@shard_size, 0) }
+// Returns `count` pieces of a file, each padded with zeros.
+fn cut(bytes: [u8], first: Size, count: Size, size: ShardSize) -> List<List<u8>> {
+  claim result.size == count and every shard in result { shard.size == size }
+
+  List.filled_by(count, i => {
+    var shard = copy bytes[(first + i) * size..].first_items(size)
+    shard.grow_to(size, 0)
+    shard
+  })
+}
+
+// Writes a file's next pieces as a stripe on the emptiest drives.
+fn Archive.write_stripe(edit self, file: FileId, take shards: List<List<u8>>) {
+  proved require every shard in shards { shard.size == @shard_size }
+
+  spec added = shards
+  stripe = @new_stripe_id()
+  first = @files[file].homes.size
+  pieces = List.filled_by(shards.size, i => Piece { file, index: first + i })
+  homes = List.filled_by(shards.size, position => Home { stripe, position })
+  layout = placement.new_layout(shards.size, stripe, @drives.loads())
+  @catalog[stripe] = Entry.write(edit @drives, layout, pieces, shards)
+  @files[file].homes.append(homes)
+  @files[file].shards = proof_only(@files[file].shards + added)
+  proof adding_houses(old @files, @files, old @catalog, @catalog, file, stripe)
+}
+
+// Writes data shards and their parity.
+fn Entry.write(
+  edit drives: Drives,
+  take layout: Layout,
+  take pieces: List<Piece>,
+  take shards: List<List<u8>>,
+) -> Entry {
+  proved require shards.size == layout.width(), pieces.size == shards.size
+  claim result.shards[..shards.size] == shards
+    and result.pieces == pieces
+    and result.layout == layout
+
   checks = parity.encode(shards.map(shard => shard[..])) catch _ { panic("the shards are padded") }
+  prove shards.map(shard => shard[..]) == shards
+  proof parity.completes_stripe(checks, shards)
+  proof parity.makes_stripe(shards, checks.p.size)
   shards.append([checks.p, checks.q])
 
-  id = @new_stripe_id()
-  layout = placement.new_layout(pieces.size, id, @drives.loads())
+  spec whole = shards
   var serials = List<Int>()
   for position, shard in take shards {
-    serials.push(@drives.write(layout.drives[position], kind_at(layout, position), shard).serial)
+    serials.push(drives.write(layout.drives[position], kind_at(layout, position), shard).serial)
   }
 
-  @catalog[id] = Entry { layout, pieces, serials }
-  id
+  Entry { layout, pieces, serials, shards: proof_only(whole) }
 }
 
 // Ids are never reused, so an old plan can't mistake a new stripe for one of its own.
@@ -214,6 +262,8 @@ fn Entry.rebuild(self, edit drives: Drives) -> Map<Size, List<u8>>? {
 
 // Writes rebuilt shards to spare drives, and returns false if those run out.
 fn Entry.restore(edit self, take shards: Map<Size, List<u8>>, edit drives: Drives) -> Bool {
+  claim @pieces == old @pieces and @shards == old @shards
+
   for position, shard in take shards {
     spare = drives.loads().emptiest(@layout.drives) else return false
     var moved = copy @layout.drives

@@ -367,7 +367,8 @@ fn Sample.checked_step(edit self, popularities: [Int]) {
 
   for id, entry in before.archive.catalog {
     if entry.pieces.any(piece => popularities[piece.file] > 5) {
-      expect @archive.catalog.get(id) == entry
+      kept = @archive.catalog[id]
+      expect (kept.layout, kept.pieces, kept.serials) == (entry.layout, entry.pieces, entry.serials)
     }
   }
 }

@@ -167,3 +167,20 @@ proof fn two_terms(whole: [[u8]], first: Size, second: Size, width: Width, i: In
   field.scaling_is_doubling(x, first)
   field.scaling_is_doubling(y, second)
 }
+
+internal proof fn makes_stripe(shards: [[u8]], size: Int) {
+  spec whole = stripe_of(shards)
+
+  require 1 <= shards.size <= 255, every shard in shards { shard.size == size }
+
+  claim is_stripe(whole) and whole.size == shards.size + 2
+  claim every shard in whole { shard.size == size }
+  claim every position, shard in shards { whole[position] == shard }
+
+  prove whole[..shards.size] == shards
+}
+
+internal proof fn completes_stripe(parity: Parity, shards: [[u8]]) {
+  require parity.is_of(shards)
+  claim stripe_of(shards) == shards + [parity.p, parity.q]
+}
