@@ -14,7 +14,7 @@ type Disk { is_lost: Bool = false, shards: Map<Address, Frozen<List<u8>>> = Map(
 
 pub type Drives {
   disks: List<Disk>,
-  next_serial: Int = 0,
+  pub readonly next_serial: Int = 0,
   pub readonly traffic: Traffic = Traffic {},
 }
 

@@ -20,6 +20,47 @@ spec fn are_housed(files: [File], catalog: Catalog) -> Bool {
     }
 }
 
+// Whether each shard of each stripe has a serial number of its own, which no later write will get.
+spec fn share_no_shard(catalog: Catalog, next_serial: Int) -> Bool {
+  every home: Home {
+    if address_at(catalog, home) is some(address) {
+      address.serial < next_serial and every other: Home {
+        other == home or not uses_serial(catalog, other, address.serial)
+      }
+    }
+  }
+}
+
+// Whether these shards have been written and no stripe uses them, so that they can be deleted.
+spec fn are_spare(addresses: [Address], catalog: Catalog, next_serial: Int) -> Bool {
+  every address in addresses { is_spare(address, catalog, next_serial) }
+}
+
+spec fn is_spare(address: Address, catalog: Catalog, next_serial: Int) -> Bool {
+  address.serial < next_serial
+    and every home: Home { not uses_serial(catalog, home, address.serial) }
+}
+
+spec fn uses_serial(catalog: Catalog, home: Home, serial: Int) -> Bool {
+  address_at(catalog, home) is some(address) and address.serial == serial
+}
+
+// What an archive claims of its first job, for while a step has taken that job off the queue.
+spec fn Archive.is_under_way(self, job: Job) -> Bool {
+  @run.garbage.is_empty()
+    and (every waiting in @run.jobs { waiting.written.is_empty() })
+    and are_spare(job.written, @catalog, @drives.next_serial)
+}
+
+// The position in the wide stripe of the shard that a job writes at this index.
+spec fn target(merge: Merge, moves: [Move], index: Int) -> Int {
+  if moves.get(index) is some(move) {
+    move.position
+  } else {
+    merge.layout.width() + index - moves.size
+  }
+}
+
 spec fn home_of(files: [File], piece: Piece) -> Home? {
   file = files.get(piece.file) else return none
   file.homes.get(piece.index)

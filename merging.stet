@@ -19,6 +19,16 @@ type Run { jobs: Deque<Job> = Deque(), garbage: List<Address> = [], report: Repo
 
 // A merge, and what it has written so far: a copy for each of its first moves, and then P and Q.
 type Job { merge: Merge, moves: List<Move>, written: List<Address> = [] }
+  claim @merge.has_moves(@moves)
+  claim @written.size <= @moves.size or @written.size == @moves.size + 2
+  claim every i in 0..@written.size {
+    every j in 0..i { @written[j].serial < @written[i].serial }
+  }
+  claim every i, address in @written {
+    position = target(@merge, @moves, i)
+    @merge.layout.drives.get(position) == address.drive
+      and (address.kind is :data_shard) == (i < @moves.size)
+  }
 
 // Plans merges of the archive's cold stripes, and changes nothing.
 pub fn Archive.plan(self, policy: Policy) -> Plan {
@@ -98,7 +108,8 @@ fn Archive.obstacle(self, merge: Merge) -> Obstacle? {
 }
 
 fn Archive.write_next(edit self, edit job: Job) -> Step {
-  proved require @is_ready(job.merge)
+  proved require @is_ready(job.merge), @is_under_way(job), job.written.size <= job.moves.size
+  claim @is_under_way(job)
 
   if job.moves.get(job.written.size) is some(move) {
     shard = @drives.read(@data_addresses(job.merge)[move.position])
@@ -138,7 +149,7 @@ fn Archive.merged_parity(edit self, merge: Merge) -> Parity {
 
 // Replaces the narrow stripes with the wide one, and returns its id. It doesn't touch the drives.
 fn Archive.commit(edit self, job: Job) -> Int {
-  proved require @is_ready(job.merge), job.written.size == job.moves.size + 2
+  proved require @is_ready(job.merge), @is_under_way(job), job.written.size == job.moves.size + 2
 
   spec homes = origins(job.merge.sources)
   spec whole = parity.stripe_of(shards_at(@catalog, homes))
@@ -146,23 +157,52 @@ fn Archive.commit(edit self, job: Job) -> Int {
 
   stripe = @new_stripe_id()
   var addresses = @data_addresses(job.merge)
-  for i, move in job.moves {
-    @run.garbage.push(replace(edit addresses[move.position], job.written[i]))
-  }
-
-  addresses.extend(job.written[job.moves.size..])
-
+  @run.garbage = job.put_written(edit addresses)
   pieces = remove_sources(edit @catalog, job.merge.sources, edit @run.garbage)
   rehouse(edit @files, pieces, stripe)
   serials = addresses.map(address => address.serial)
   @catalog[stripe] = Entry { layout: job.merge.layout, pieces, serials, shards: proof_only(whole) }
   proof merging_houses(old @files, @files, old @catalog, @catalog, job.merge.sources, stripe)
+  proof origin_drives(old @catalog, job.merge.sources)
+  prove is_assembled(@catalog[stripe], old @catalog, job)
+  proof merging_separates(old @catalog, @catalog, job, stripe, @drives.next_serial)
 
   edit totals = @run.report
   totals.merges += 1
   totals.stripes_merged += job.merge.sources.size
   totals.data_bytes_merged += job.merge.layout.width() * @shard_size
   stripe
+}
+
+// Puts what the job wrote among a wide stripe's data shards, and returns those that it replaces.
+fn Job.put_written(self, edit addresses: List<Address>) -> List<Address> {
+  proved require addresses.size == @merge.layout.width(), @written.size == @moves.size + 2
+  claim addresses.size == old addresses.size + 2
+  claim every i, address in @written { addresses[target(@merge, @moves, i)] == address }
+  claim every position, address in old addresses {
+    is_moved(@moves, position) or addresses[position] == address
+  }
+
+  claim result.size == @moves.size
+    and every i, move in @moves { result[i] == (old addresses)[move.position] }
+
+  var replaced = List<Address>()
+  for i, move in @moves {
+    invariant replaced.size == i and addresses.size == old addresses.size
+    invariant every j in 0..i {
+      replaced[j] == (old addresses)[@moves[j].position]
+        and addresses[@moves[j].position] == @written[j]
+    }
+
+    invariant every position, address in old addresses {
+      is_moved(@moves[..i], position) or addresses[position] == address
+    }
+
+    replaced.push(replace(edit addresses[move.position], @written[i]))
+  }
+
+  addresses.extend(@written[@moves.size..])
+  replaced
 }
 
 // Removes the narrow stripes, makes their parity garbage, and returns their pieces.
@@ -184,6 +224,10 @@ fn remove_sources(
     }
   }
 
+  claim every address in garbage {
+    (old garbage).has(address) or is_parity_of(sources, old catalog, address)
+  }
+
   var pieces = List<Piece>()
   for done, source in sources {
     invariant pieces.size == origins(sources[..done]).size
@@ -196,8 +240,14 @@ fn remove_sources(
       }
     }
 
+    invariant every address in garbage {
+      (old garbage).has(address) or is_parity_of(sources, old catalog, address)
+    }
+
     entry = catalog.swap_remove(source.id) else panic("the merge has no obstacle")
     width = entry.layout.width()
+    proof is_parity(sources, old catalog, Home { stripe: source.id, position: width })
+    proof is_parity(sources, old catalog, Home { stripe: source.id, position: width + 1 })
     garbage.extend([entry.address(width), entry.address(width + 1)])
     pieces.extend(entry.pieces)
   }
@@ -242,6 +292,7 @@ spec fn Archive.is_ready(self, merge: Merge) -> Bool {
     and (every drive in merge.layout.drives { @drives.is_working(drive) })
     and every source in merge.sources {
       @catalog.get(source.id) is some(entry)
+        and entry.layout == source.layout
         and (every drive in entry.layout.drives { @drives.is_working(drive) })
         and every piece in entry.pieces {
           piece.file < @files.size and @files[piece.file].popularity <= merge.popularity_threshold

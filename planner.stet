@@ -112,6 +112,8 @@ pub fn plan(stripes: [Stripe], policy: Policy, drive_count: Size, lost_drives: [
 }
 
 pub fn Merge.moves(self) -> List<Move> {
+  claim @has_moves(result)
+
   var moves = List<Move>()
   for position, from in data_drives(@sources) {
     to = @layout.drives[position]
@@ -119,6 +121,23 @@ pub fn Merge.moves(self) -> List<Move> {
   }
 
   moves
+}
+
+// Whether these are all the data shards whose drive changes, in order, and no others.
+internal spec fn Merge.has_moves(self, moves: [Move]) -> Bool {
+  before = @sources.flat_map(stripe => stripe.layout.data_drives())
+  (every move in moves {
+    before.get(move.position) == move.from
+      and @layout.drives.get(move.position) == move.to
+      and move.from != move.to
+      and move.position < @layout.width()
+  })
+    and (every i in 0..moves.size {
+      every j in 0..i { moves[j].position < moves[i].position }
+    })
+    and every position, drive in before {
+      @layout.drives.get(position) == drive or any move in moves { move.position == position }
+    }
 }
 
 fn data_drives(stripes: [Stripe]) -> List<Drive> {

@@ -37,6 +37,12 @@ pub type Archive {
   claim every id, _ in @catalog { id < @next_stripe_id }
   claim have_size(@catalog, @shard_size)
   claim are_housed(@files, @catalog)
+  claim share_no_shard(@catalog, @drives.next_serial)
+  claim are_spare(@run.garbage, @catalog, @drives.next_serial)
+  claim every i, job in @run.jobs {
+    job.written.is_empty() or (i == 0 and @run.garbage.is_empty())
+  }
+  claim every job in @run.jobs { are_spare(job.written, @catalog, @drives.next_serial) }
 
 // A file is cut into pieces of one shard each. `homes` says where each is, and `shards` what it
 // held when the file was added.
@@ -72,6 +78,8 @@ Error is Shown {
     }
   }
 }
+
+type Repair = whole | short_of_drives | beyond_repair
 
 // The ids of the stripes that a repair couldn't make whole.
 pub data Unrepaired { short_of_drives: List<Int> = [], beyond_repair: List<Int> = [] }
@@ -141,15 +149,32 @@ pub fn Archive.add_drive(edit self) -> Drive { @drives.add() }
 // rebuilds all the others before it fails.
 pub fn Archive.repair(edit self) fails Unrepaired {
   var left = Unrepaired {}
-  for id, edit entry in @catalog {
-    if @drives.are_working(entry.layout.drives) { continue }
-    match entry.rebuild(edit @drives) {
-      some(shards) => if not entry.restore(shards, edit @drives) { left.short_of_drives.push(id) }
-      none => left.beyond_repair.push(id)
+  for id in @damaged_stripes() {
+    match @repair_stripe(id) {
+      :whole => {}
+      :short_of_drives => left.short_of_drives.push(id)
+      :beyond_repair => left.beyond_repair.push(id)
     }
   }
 
   if left != (Unrepaired {}) { fail left }
+}
+
+fn Archive.damaged_stripes(self) -> List<Int> {
+  var damaged = List<Int>()
+  for id, entry in @catalog {
+    if not @drives.are_working(entry.layout.drives) { damaged.push(id) }
+  }
+
+  damaged
+}
+
+fn Archive.repair_stripe(edit self, id: Int) -> Repair {
+  shards = @catalog[id].rebuild(edit @drives) else return :beyond_repair
+  is_whole = @catalog[id].restore(shards, edit @drives)
+  proof writing_separates(old @catalog, @catalog, id, old @drives.next_serial, @drives.next_serial)
+  proof repairing_houses(@files, old @catalog, @catalog, id)
+  if is_whole { :whole } else { :short_of_drives }
 }
 
 // Describes every stripe. Each is as popular as the most popular file that has a piece in it.
@@ -195,6 +220,13 @@ fn Archive.write_stripe(edit self, file: FileId, take shards: List<List<u8>>) {
   @files[file].homes.append(homes)
   @files[file].shards = proof_only(@files[file].shards + added)
   proof adding_houses(old @files, @files, old @catalog, @catalog, file, stripe)
+  proof writing_separates(
+    old @catalog,
+    @catalog,
+    stripe,
+    old @drives.next_serial,
+    @drives.next_serial,
+  )
 }
 
 // Writes data shards and their parity.
@@ -208,6 +240,7 @@ fn Entry.write(
   claim result.shards[..shards.size] == shards
     and result.pieces == pieces
     and result.layout == layout
+  claim are_renewed([], result.serials, old drives.next_serial, drives.next_serial)
 
   checks = parity.encode(shards.map(shard => shard[..])) catch _ { panic("the shards are padded") }
   prove shards.map(shard => shard[..]) == shards
@@ -263,6 +296,7 @@ fn Entry.rebuild(self, edit drives: Drives) -> Map<Size, List<u8>>? {
 // Writes rebuilt shards to spare drives, and returns false if those run out.
 fn Entry.restore(edit self, take shards: Map<Size, List<u8>>, edit drives: Drives) -> Bool {
   claim @pieces == old @pieces and @shards == old @shards
+  claim are_renewed(old @serials, @serials, old drives.next_serial, drives.next_serial)
 
   for position, shard in take shards {
     spare = drives.loads().emptiest(@layout.drives) else return false

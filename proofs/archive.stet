@@ -12,8 +12,7 @@ proof fn adding_houses(
 ) {
   spec first = old_files[file].homes.size
 
-  require are_housed(old_files, before), not before.has(stripe), after.has(stripe)
-  require every id: Int { id == stripe or identical(after.get(id), before.get(id)) }
+  require are_housed(old_files, before), not before.has(stripe), changes_only(before, after, stripe)
   require file < files.size, files.size == old_files.size
   require every other in 0..files.size {
     other == file or identical(files[other], old_files[other])
@@ -127,5 +126,165 @@ proof fn merging_houses(
     }
   } by {
     origins_cover(sources, home)
+  }
+}
+
+proof fn repairing_houses(files: [File], before: Catalog, after: Catalog, stripe: Int) {
+  require are_housed(files, before), before.has(stripe), changes_only(before, after, stripe)
+  require after[stripe].pieces == before[stripe].pieces,
+    after[stripe].shards == before[stripe].shards
+  claim every home: Home {
+    piece_at(after, home) == piece_at(before, home)
+      and shard_at(after, home) == shard_at(before, home)
+  }
+
+  claim are_housed(files, after)
+}
+
+spec fn changes_only(before: Catalog, after: Catalog, stripe: Int) -> Bool {
+  after.has(stripe) and every id: Int { id == stripe or identical(after.get(id), before.get(id)) }
+}
+
+// Whether each serial number is either as it was, or a new one of its own in `first..next`.
+spec fn are_renewed(before: [Int], after: [Int], first: Int, next: Int) -> Bool {
+  first <= next and every i, serial in after {
+    before.get(i) == serial
+      or (first <= serial < next
+        and every j, other in after { j == i or other != serial or before.get(j) == other })
+  }
+}
+
+proof fn writing_separates(before: Catalog, after: Catalog, stripe: Int, first: Int, next: Int) {
+  require share_no_shard(before, first), changes_only(before, after, stripe)
+  require if before.get(stripe) is some(entry) {
+    are_renewed(entry.serials, after[stripe].serials, first, next)
+  } else {
+    are_renewed([], after[stripe].serials, first, next)
+  }
+
+  claim share_no_shard(after, next)
+  claim every address: Address {
+    if is_spare(address, before, first) { is_spare(address, after, next) }
+  }
+
+  prove every home: Home {
+    if address_at(after, home) is some(address) {
+      uses_serial(before, home, address.serial)
+        or (home.stripe == stripe and first <= address.serial < next)
+    }
+  }
+}
+
+spec fn is_moved(moves: [Move], position: Int) -> Bool {
+  any move in moves { move.position == position }
+}
+
+spec fn is_parity_of(sources: [Stripe], catalog: Catalog, address: Address) -> Bool {
+  any home: Home {
+    address_at(catalog, home) == address
+      and is_source(sources, home.stripe)
+      and piece_at(catalog, home) is none
+  }
+}
+
+proof fn is_parity(sources: [Stripe], catalog: Catalog, home: Home) {
+  require is_source(sources, home.stripe), piece_at(catalog, home) is none
+  claim if address_at(catalog, home) is some(address) { is_parity_of(sources, catalog, address) }
+}
+
+// Whether a wide stripe is made of what its job wrote, and the data shards that didn't move.
+spec fn is_assembled(wide: Entry, before: Catalog, job: Job) -> Bool {
+  wide.layout == job.merge.layout
+    and job.written.size == job.moves.size + 2
+    and every position in 0..wide.serials.size {
+      if origins(job.merge.sources).get(position) is some(home)
+          and not is_moved(job.moves, position) {
+        address_at(before, home) == wide.address(position)
+      } else {
+        any i, address in job.written {
+          target(job.merge, job.moves, i) == position and wide.address(position) == address
+        }
+      }
+    }
+}
+
+proof fn origin_drives(catalog: Catalog, sources: [Stripe]) {
+  spec drives = sources.flat_map(stripe => stripe.layout.data_drives())
+
+  require every source in sources {
+    catalog.get(source.id) is some(entry) and entry.layout == source.layout
+  }
+
+  claim drives.size == origins(sources).size
+  claim every i, home in origins(sources) {
+    address_at(catalog, home) is some(address) and address.drive == drives[i]
+  }
+
+  if sources.size > 0 { origin_drives(catalog, sources[..sources.size - 1]) }
+}
+
+proof fn merging_separates(before: Catalog, after: Catalog, job: Job, stripe: Int, next: Int) {
+  spec sources = job.merge.sources
+
+  require share_no_shard(before, next), are_spare(job.written, before, next)
+  require is_swapped(before, after, sources, stripe), is_assembled(after[stripe], before, job)
+
+  claim share_no_shard(after, next)
+  claim every move in job.moves {
+    address_at(before, origins(sources)[move.position]) is some(address)
+      and is_spare(address, after, next)
+  }
+
+  claim every address: Address {
+    if is_parity_of(sources, before, address) { is_spare(address, after, next) }
+  }
+
+  origins_differ(sources)
+  prove every home: Home {
+    if address_at(after, home) is some(address) {
+      if home.stripe != stripe {
+        address_at(before, home) == address and not is_source(sources, home.stripe)
+      } else if origins(sources).get(home.position) is some(origin)
+          and not is_moved(job.moves, home.position) {
+        address_at(before, origin) == address
+          and is_source(sources, origin.stripe)
+          and piece_at(before, origin) is not none
+      } else {
+        any i, written in job.written {
+          target(job.merge, job.moves, i) == home.position and written == address
+        }
+      }
+    }
+  }
+
+  // A narrow stripe's shard is spare unless the wide stripe has taken it over.
+  prove every home: Home {
+    if address_at(before, home) is some(address)
+        and is_source(sources, home.stripe)
+        and (every position, origin in origins(sources) {
+          origin != home or is_moved(job.moves, position)
+        }) {
+      is_spare(address, after, next)
+    }
+  }
+
+  prove every move in job.moves {
+    address_at(before, origins(sources)[move.position]) is some(address)
+      and is_spare(address, after, next)
+  } by {
+    home = origins(sources)[move.position]
+    prove is_source(sources, home.stripe) and address_at(before, home) is not none
+    prove every position, origin in origins(sources) {
+      origin != home or is_moved(job.moves, position)
+    }
+  }
+
+  prove every origin in origins(sources) { piece_at(before, origin) is not none }
+  prove every home: Home {
+    if address_at(before, home) is some(address)
+        and is_source(sources, home.stripe)
+        and piece_at(before, home) is none {
+      is_spare(address, after, next)
+    }
   }
 }
