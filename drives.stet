@@ -29,12 +29,24 @@ pub fn Drives.is_working(self, drive: Drive) -> Bool {
 pub fn Drives.are_working(self, drives: [Drive]) -> Bool { drives.all(drive => @is_working(drive)) }
 
 pub fn Drives.add(edit self) -> Drive {
+  claim @keeps_all_of(old self)
+  claim every drive: Drive {
+    @is_working(drive) == (drive == result or (old self).is_working(drive))
+  }
+
   @disks.push(Disk {})
   @disks.size - 1
 }
 
 // The drive and all that's on it are gone for good.
-pub fn Drives.lose(edit self, drive: Drive) { @disks[drive] = Disk { is_lost: true } }
+pub fn Drives.lose(edit self, drive: Drive) {
+  claim @keeps_all_of(old self)
+  claim every other: Drive {
+    @is_working(other) == (other != drive and (old self).is_working(other))
+  }
+
+  @disks[drive] = Disk { is_lost: true }
+}
 
 pub fn Drives.loads(self) -> Loads {
   Loads { drives: @disks.map(disk => Load { shards: disk.shards.size, is_lost: disk.is_lost }) }
@@ -44,6 +56,9 @@ pub fn Drives.shard_count(self) -> Int { @disks.sum(disk => disk.shards.size) }
 
 pub fn Drives.read(edit self, address: Address) -> Frozen<List<u8>> {
   require @is_working(address.drive)
+  proved require @stored(address) is not none
+  claim @stored(address) == result.value
+  claim @keeps_all_of(old self) and @has_losses_of(old self)
 
   bytes = copy (@disks[address.drive].shards.get(address) else panic("the shard was written"))
   match address.kind {
@@ -56,6 +71,7 @@ pub fn Drives.read(edit self, address: Address) -> Frozen<List<u8>> {
 
 pub fn Drives.write(edit self, drive: Drive, kind: Kind, take bytes: List<u8>) -> Address {
   require @is_working(drive)
+  claim @keeps(result, bytes) and @keeps_all_of(old self) and @has_losses_of(old self)
 
   address = Address { drive, kind, serial: @next_serial }
   @next_serial += 1
@@ -66,6 +82,38 @@ pub fn Drives.write(edit self, drive: Drive, kind: Kind, take bytes: List<u8>) -
 
 // Does nothing if the shard's drive is lost.
 pub fn Drives.delete(edit self, address: Address) {
+  claim @has_losses_of(old self)
+  claim every other: Address { other == address or @keeps_as_in(old self, other) }
+
   bytes = @disks[address.drive].shards.swap_remove(address) else return
   @traffic.freed += bytes.size
+}
+
+pub spec fn Drives.stored(self, address: Address) -> [u8]? {
+  disk = @disks.get(address.drive) else return none
+  if disk.shards.get(address) is some(bytes) { bytes.value } else { none }
+}
+
+// Whether these bytes are at this address, unless its drive is lost. No later write will go there.
+pub spec fn Drives.keeps(self, address: Address, bytes: [u8]) -> Bool {
+  address.drive < @disks.size
+    and address.serial < @next_serial
+    and (not @is_working(address.drive) or @stored(address) == bytes)
+}
+
+// Whether all that the drives kept earlier is still kept.
+pub spec fn Drives.keeps_all_of(self, earlier: Drives) -> Bool {
+  every address: Address { @keeps_as_in(earlier, address) }
+}
+
+pub spec fn Drives.keeps_as_in(self, earlier: Drives, address: Address) -> Bool {
+  if address.drive >= earlier.disks.size or address.serial >= earlier.next_serial { return true }
+  address.drive < @disks.size
+    and address.serial < @next_serial
+    and (not @is_working(address.drive)
+      or (earlier.is_working(address.drive) and @stored(address) == earlier.stored(address)))
+}
+
+pub spec fn Drives.has_losses_of(self, earlier: Drives) -> Bool {
+  every drive: Drive { @is_working(drive) == earlier.is_working(drive) }
 }

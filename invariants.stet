@@ -20,6 +20,36 @@ spec fn are_housed(files: [File], catalog: Catalog) -> Bool {
     }
 }
 
+// Whether every stripe's data and parity are on the drives, apart from those that are lost.
+spec fn are_stored(catalog: Catalog, drives: Drives) -> Bool {
+  every _, entry in catalog { entry.is_on(drives) }
+}
+
+spec fn Entry.is_on(self, drives: Drives) -> Bool {
+  every position, shard in @shards { drives.keeps(@address(position), shard) }
+}
+
+spec fn Entry.has_shards(self, shards: Map<Size, List<u8>>) -> Bool {
+  every position, shard in shards { position < @shards.size and shard == @shards[position] }
+}
+
+spec fn Entry.is_whole(self, drives: Drives) -> Bool {
+  every drive in @layout.drives { drives.is_working(drive) }
+}
+
+spec fn Entry.losses(self, drives: Drives) -> Int {
+  @layout.drives.count(drive => not drives.is_working(drive))
+}
+
+// Whether each shard that a job has written holds what the wide stripe needs there.
+spec fn is_staged(job: Job, catalog: Catalog, drives: Drives) -> Bool {
+  if job.written.is_empty() { return true }
+  whole = parity.stripe_of(shards_at(catalog, origins(job.merge.sources)))
+  has_sources(catalog, job.merge.sources) and every i, address in job.written {
+    whole.get(target(job.merge, job.moves, i)) is some(shard) and drives.keeps(address, shard)
+  }
+}
+
 // Whether each shard of each stripe has a serial number of its own, which no later write will get.
 spec fn share_no_shard(catalog: Catalog, next_serial: Int) -> Bool {
   every home: Home {
@@ -50,6 +80,7 @@ spec fn Archive.is_under_way(self, job: Job) -> Bool {
   @run.garbage.is_empty()
     and (every waiting in @run.jobs { waiting.written.is_empty() })
     and are_spare(job.written, @catalog, @drives.next_serial)
+    and is_staged(job, @catalog, @drives)
 }
 
 // The position in the wide stripe of the shard that a job writes at this index.

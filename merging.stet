@@ -72,8 +72,12 @@ pub fn Archive.step(edit self) -> Step? {
 }
 
 fn Archive.advance(edit self) -> Step? {
+  claim result is some(:moved(_)) or @drives.traffic.data_read == old @drives.traffic.data_read
+  claim result is some(:committed(_)) or identical(@catalog, old @catalog)
+
   if @run.garbage.pop() is some(address) {
     @drives.delete(address)
+    proof deleting_stores(@catalog, address, old @drives, @drives)
     return :deleted
   }
 
@@ -110,34 +114,58 @@ fn Archive.obstacle(self, merge: Merge) -> Obstacle? {
 fn Archive.write_next(edit self, edit job: Job) -> Step {
   proved require @is_ready(job.merge), @is_under_way(job), job.written.size <= job.moves.size
   claim @is_under_way(job)
+  claim result is :moved(_)
+    or (result is :wrote_parity and @drives.traffic.data_read == old @drives.traffic.data_read)
 
+  spec data_shards = shards_at(@catalog, origins(job.merge.sources))
+  proof parity.makes_stripe(data_shards, @shard_size)
   if job.moves.get(job.written.size) is some(move) {
+    proof is_stored_at(@catalog, @drives, origins(job.merge.sources)[move.position])
     shard = @drives.read(@data_addresses(job.merge)[move.position])
     job.written.push(@drives.write(move.to, :data_shard, shard.value))
+    proof stay_stored(@catalog, old @drives, @drives)
     @run.report.shards_moved += 1
     return :moved(move)
   }
 
-  merged = @merged_parity(job.merge)
+  merged = merged_parity(@catalog, job.merge, edit @drives)
+  proof parity.completes_stripe(merged, data_shards)
   job.written.push(@drives.write(job.merge.layout.parity_drives()[0], :parity_shard, merged.p))
   job.written.push(@drives.write(job.merge.layout.parity_drives()[1], :parity_shard, merged.q))
+  proof stay_stored(@catalog, old @drives, @drives)
   :wrote_parity
 }
 
-fn Archive.merged_parity(edit self, merge: Merge) -> Parity {
+fn merged_parity(catalog: Catalog, merge: Merge, edit drives: Drives) -> Parity {
+  proved require has_sources(catalog, merge.sources), are_stored(catalog, drives)
+  proved require every source in merge.sources { catalog[source.id].is_whole(drives) }
   claim before Drives.read(_, address) { address.kind is :parity_shard }
+  claim drives.traffic.data_read == old drives.traffic.data_read
+  claim result.is_of(shards_at(catalog, origins(merge.sources)))
+  claim drives.keeps_all_of(old drives) and drives.has_losses_of(old drives)
 
   var merged: Parity? = none
-  for source in merge.sources {
-    entry = @catalog[source.id]
+  for done, source in merge.sources {
+    spec earlier = shards_at(catalog, origins(merge.sources[..done]))
+
+    invariant drives.keeps_all_of(old drives) and drives.has_losses_of(old drives)
+    invariant if merged is some(so_far) { so_far.is_of(earlier) } else { done == 0 }
+
+    proof stay_stored(catalog, old drives, drives)
+    proof origin_shards(catalog, merge.sources, done)
+    entry = catalog[source.id]
     width = entry.layout.width()
-    p = @drives.read(entry.address(width))
-    q = @drives.read(entry.address(width + 1))
+    p = drives.read(entry.address(width))
+    q = drives.read(entry.address(width + 1))
+    prove p.value == entry.shards[width] and q.value == entry.shards[width + 1]
     {
       if edit merged is some(so_far) {
+        spec narrow = so_far
         so_far.append(width, p.value, q.value)
+        proof parity.appends_stripe(narrow, earlier, entry.shards, so_far)
       } else {
         merged = Parity(width, p.value, q.value)
+        prove merged is some(first) and first.is_of(entry.shards[..width])
       }
     } catch _ {
       panic("the shards are of one size, and the wide stripe isn't too wide")
@@ -165,6 +193,7 @@ fn Archive.commit(edit self, job: Job) -> Int {
   proof merging_houses(old @files, @files, old @catalog, @catalog, job.merge.sources, stripe)
   proof origin_drives(old @catalog, job.merge.sources)
   prove is_assembled(@catalog[stripe], old @catalog, job)
+  proof merging_stores(old @catalog, @catalog, job, stripe, @drives)
   proof merging_separates(old @catalog, @catalog, job, stripe, @drives.next_serial)
 
   edit totals = @run.report
@@ -293,7 +322,7 @@ spec fn Archive.is_ready(self, merge: Merge) -> Bool {
     and every source in merge.sources {
       @catalog.get(source.id) is some(entry)
         and entry.layout == source.layout
-        and (every drive in entry.layout.drives { @drives.is_working(drive) })
+        and entry.is_whole(@drives)
         and every piece in entry.pieces {
           piece.file < @files.size and @files[piece.file].popularity <= merge.popularity_threshold
         }

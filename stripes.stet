@@ -37,12 +37,14 @@ pub type Archive {
   claim every id, _ in @catalog { id < @next_stripe_id }
   claim have_size(@catalog, @shard_size)
   claim are_housed(@files, @catalog)
+  claim are_stored(@catalog, @drives)
   claim share_no_shard(@catalog, @drives.next_serial)
   claim are_spare(@run.garbage, @catalog, @drives.next_serial)
   claim every i, job in @run.jobs {
     job.written.is_empty() or (i == 0 and @run.garbage.is_empty())
   }
   claim every job in @run.jobs { are_spare(job.written, @catalog, @drives.next_serial) }
+  claim every job in @run.jobs { is_staged(job, @catalog, @drives) }
 
 // A file is cut into pieces of one shard each. `homes` says where each is, and `shards` what it
 // held when the file was added.
@@ -116,17 +118,17 @@ pub fn Archive.read(edit self, file: FileId) -> List<u8> fails Error {
   if file >= @files.size { fail :unknown_file(file) }
 
   var bytes = List<u8>()
-  for home in @files[file].homes {
-    entry = @catalog[home.stripe]
-    address = entry.address(home.position)
-    if @drives.is_working(address.drive) {
-      bytes.extend(@drives.read(address).value)
-    } else {
-      rebuilt = entry.rebuild(edit @drives) else fail :lost_file(file)
-      bytes.extend(rebuilt[home.position])
+  for index, home in @files[file].homes {
+    invariant @drives.keeps_all_of(old @drives) and @drives.has_losses_of(old @drives)
+
+    proof stay_stored(@catalog, old @drives, @drives)
+    prove home_of(@files, Piece { file, index }) == home
+    if not @catalog[home.stripe].read(home.position, edit @drives, edit bytes) {
+      fail :lost_file(file)
     }
   }
 
+  proof stay_stored(@catalog, old @drives, @drives)
   bytes.truncate(@files[file].size)
   bytes
 }
@@ -170,9 +172,12 @@ fn Archive.damaged_stripes(self) -> List<Int> {
 }
 
 fn Archive.repair_stripe(edit self, id: Int) -> Repair {
-  shards = @catalog[id].rebuild(edit @drives) else return :beyond_repair
+  rebuilt = @catalog[id].rebuild(edit @drives)
+  proof stay_stored(@catalog, old @drives, @drives)
+  shards = rebuilt else return :beyond_repair
   is_whole = @catalog[id].restore(shards, edit @drives)
   proof writing_separates(old @catalog, @catalog, id, old @drives.next_serial, @drives.next_serial)
+  proof writing_stores(old @catalog, @catalog, id, old @drives, @drives)
   proof repairing_houses(@files, old @catalog, @catalog, id)
   if is_whole { :whole } else { :short_of_drives }
 }
@@ -219,6 +224,7 @@ fn Archive.write_stripe(edit self, file: FileId, take shards: List<List<u8>>) {
   @catalog[stripe] = Entry.write(edit @drives, layout, pieces, shards)
   @files[file].homes.append(homes)
   @files[file].shards = proof_only(@files[file].shards + added)
+  proof writing_stores(old @catalog, @catalog, stripe, old @drives, @drives)
   proof adding_houses(old @files, @files, old @catalog, @catalog, file, stripe)
   proof writing_separates(
     old @catalog,
@@ -240,6 +246,10 @@ fn Entry.write(
   claim result.shards[..shards.size] == shards
     and result.pieces == pieces
     and result.layout == layout
+  claim result.is_on(drives)
+    and drives.keeps_all_of(old drives)
+    and drives.has_losses_of(old drives)
+  claim every drive in layout.drives { drives.is_working(drive) }
   claim are_renewed([], result.serials, old drives.next_serial, drives.next_serial)
 
   checks = parity.encode(shards.map(shard => shard[..])) catch _ { panic("the shards are padded") }
@@ -251,6 +261,11 @@ fn Entry.write(
   spec whole = shards
   var serials = List<Int>()
   for position, shard in take shards {
+    invariant serials.size == position and drives.keeps_all_of(old drives)
+    invariant every i, serial in serials {
+      drives.keeps(Address { drive: layout.drives[i], kind: kind_at(layout, i), serial }, whole[i])
+    }
+
     serials.push(drives.write(layout.drives[position], kind_at(layout, position), shard).serial)
   }
 
@@ -265,38 +280,98 @@ fn kind_at(layout: Layout, position: Size) -> Kind {
 }
 
 fn Entry.address(self, position: Size) -> Address {
+  require position < @serials.size
+  claim never panics
+
   drive = @layout.drives[position]
   Address { drive, kind: kind_at(@layout, position), serial: @serials[position] }
 }
 
+// Adds one of the stripe's shards to `bytes`, and returns false if it's lost and can't be rebuilt.
+fn Entry.read(self, position: Size, edit drives: Drives, edit bytes: List<u8>) -> Bool {
+  proved require @is_on(drives), position < @shards.size
+  claim drives.keeps_all_of(old drives) and drives.has_losses_of(old drives)
+  claim result == ((old drives).is_working(@layout.drives[position]) or @losses(old drives) <= 2)
+  claim if result { bytes == old bytes + @shards[position] }
+
+  address = @address(position)
+  if drives.is_working(address.drive) {
+    bytes.extend(drives.read(address).value)
+  } else {
+    rebuilt = @rebuild(edit drives) else return false
+    bytes.extend(rebuilt[position])
+  }
+
+  true
+}
+
 // Returns the shards that were on lost drives, by position, or none if there are too many.
 fn Entry.rebuild(self, edit drives: Drives) -> Map<Size, List<u8>>? {
-  var lost = List<Size>()
-  for position, drive in @layout.drives {
-    if not drives.is_working(drive) { lost.push(position) }
+  proved require @is_on(drives)
+  claim drives.keeps_all_of(old drives) and drives.has_losses_of(old drives)
+  claim (result is none) == (@losses(old drives) > 2)
+  claim if result is some(shards) {
+    @has_shards(shards) and every position, drive in @layout.drives {
+      shards.has(position) == not (old drives).is_working(drive)
+    }
   }
 
-  if lost.size > 2 { return none }
-  survivors = List.filled_by(@serials.size, position => {
-    if lost.has(position) { none } else { some(drives.read(@address(position))) }
-  })
+  if @layout.drives.count(drive => not drives.is_working(drive)) > 2 { return none }
+  survivors = @read_survivors(edit drives)
+  var shards = List<[u8]?>(), lost = List<Size>()
+  for position, survivor in survivors {
+    invariant shards.size == position and lost == parity.lost_positions(shards)
+    invariant lost.size
+      == @layout.drives[..position].count(drive => not (old drives).is_working(drive))
+    invariant every i, shard in shards {
+      if (old drives).is_working(@layout.drives[i]) { shard == @shards[i] } else { shard is none }
+    }
 
-  var shards = List<[u8]?>()
-  for survivor in survivors {
     shards.push(if survivor is some(bytes) { bytes.value[..] } else { none })
+    if survivor is none { lost.push(position) }
   }
 
+  prove parity.is_left_of(shards, @shards)
   found = parity.rebuild(shards) catch _ { panic("the stripe has enough shards, of one size") }
+  prove found.size == lost.size and every i, position in lost { found[i] == @shards[position] }
 
   var rebuilt = Map<Size, List<u8>>()
-  for i, shard in take found { rebuilt[lost[i]] = shard }
+  for i, shard in take found {
+    invariant @has_shards(rebuilt)
+      and every position: Size { rebuilt.has(position) == lost[..i].has(position) }
+
+    rebuilt[lost[i]] = shard
+  }
+
   rebuilt
+}
+
+// Returns each shard of the stripe, or none if its drive is lost.
+fn Entry.read_survivors(self, edit drives: Drives) -> List<Frozen<List<u8>>?> {
+  proved require @is_on(drives)
+  claim drives.keeps_all_of(old drives) and drives.has_losses_of(old drives)
+  claim result.size == @shards.size and every i, survivor in result {
+    if (old drives).is_working(@layout.drives[i]) {
+      survivor is some(bytes) and bytes.value == @shards[i]
+    } else {
+      survivor is none
+    }
+  }
+
+  var survivors = List<Frozen<List<u8>>?>()
+  for position, drive in @layout.drives {
+    survivors.push(if drives.is_working(drive) { drives.read(@address(position)) } else { none })
+  }
+
+  survivors
 }
 
 // Writes rebuilt shards to spare drives, and returns false if those run out.
 fn Entry.restore(edit self, take shards: Map<Size, List<u8>>, edit drives: Drives) -> Bool {
+  proved require @is_on(drives), @has_shards(shards)
   claim @pieces == old @pieces and @shards == old @shards
   claim are_renewed(old @serials, @serials, old drives.next_serial, drives.next_serial)
+  claim @is_on(drives) and drives.keeps_all_of(old drives) and drives.has_losses_of(old drives)
 
   for position, shard in take shards {
     spare = drives.loads().emptiest(@layout.drives) else return false

@@ -288,3 +288,82 @@ proof fn merging_separates(before: Catalog, after: Catalog, job: Job, stripe: In
     }
   }
 }
+
+proof fn is_stored_at(catalog: Catalog, drives: Drives, home: Home) {
+  require are_stored(catalog, drives)
+  claim if address_at(catalog, home) is some(address) {
+    drives.keeps(address, shard_at(catalog, home))
+  }
+}
+
+proof fn stay_stored(catalog: Catalog, earlier: Drives, drives: Drives) {
+  require are_stored(catalog, earlier), drives.keeps_all_of(earlier)
+  claim are_stored(catalog, drives)
+  claim every job: Job {
+    if is_staged(job, catalog, earlier) { is_staged(job, catalog, drives) }
+  }
+}
+
+proof fn writing_stores(
+  before: Catalog,
+  after: Catalog,
+  stripe: Int,
+  earlier: Drives,
+  drives: Drives,
+) {
+  require are_stored(before, earlier), drives.keeps_all_of(earlier)
+  require changes_only(before, after, stripe), after[stripe].is_on(drives)
+  require not before.has(stripe) or before[stripe].shards == after[stripe].shards
+  claim are_stored(after, drives)
+  claim every job: Job {
+    if is_staged(job, before, earlier) { is_staged(job, after, drives) }
+  } by {
+    homes = origins(job.merge.sources)
+    if has_sources(before, job.merge.sources) {
+      prove every home in homes { shard_at(after, home) == shard_at(before, home) }
+      prove shards_at(after, homes) == shards_at(before, homes)
+    }
+  }
+
+  stay_stored(before, earlier, drives)
+}
+
+proof fn deleting_stores(catalog: Catalog, deleted: Address, earlier: Drives, drives: Drives) {
+  require are_stored(catalog, earlier), is_spare(deleted, catalog, earlier.next_serial)
+  require every address: Address { address == deleted or drives.keeps_as_in(earlier, address) }
+  claim are_stored(catalog, drives)
+
+  prove every stripe, entry in catalog {
+    every position in 0..entry.serials.size { entry.address(position) != deleted }
+  } by {
+    prove not uses_serial(catalog, Home { stripe, position }, deleted.serial)
+  }
+}
+
+proof fn merging_stores(before: Catalog, after: Catalog, job: Job, stripe: Int, drives: Drives) {
+  spec homes = origins(job.merge.sources)
+
+  require are_stored(before, drives), is_staged(job, before, drives)
+  require is_swapped(before, after, job.merge.sources, stripe),
+    is_assembled(after[stripe], before, job)
+  require after[stripe].shards == parity.stripe_of(shards_at(before, homes))
+
+  claim are_stored(after, drives)
+
+  wide = after[stripe]
+  prove every position, shard in wide.shards { drives.keeps(wide.address(position), shard) } by {
+    if position < homes.size { is_stored_at(before, drives, homes[position]) }
+    cases position < homes.size and not is_moved(job.moves, position)
+  }
+}
+
+proof fn origin_shards(catalog: Catalog, sources: [Stripe], done: Size) {
+  spec entry = catalog[sources[done].id]
+
+  require has_sources(catalog, sources), done < sources.size
+
+  claim shards_at(catalog, origins(sources[..done + 1]))
+    == shards_at(catalog, origins(sources[..done])) + entry.shards[..entry.pieces.size]
+
+  prove sources[..done + 1][..done] == sources[..done]
+}

@@ -184,3 +184,45 @@ internal proof fn completes_stripe(parity: Parity, shards: [[u8]]) {
   require parity.is_of(shards)
   claim stripe_of(shards) == shards + [parity.p, parity.q]
 }
+
+internal proof fn p_of_joined(first: [[u8]], second: [[u8]], i: Int) {
+  claim p_byte(first + second, i) == p_byte(first, i) ^ p_byte(second, i)
+
+  if first.size > 0 {
+    p_of_joined(first[1..], second, i)
+    prove (first + second)[1..] == first[1..] + second
+  }
+}
+
+internal proof fn q_of_joined(first: [[u8]], second: [[u8]], i: Int) {
+  claim q_byte(first + second, i) == q_byte(first, i) ^ doubled(q_byte(second, i), first.size)
+
+  if first.size > 0 {
+    rest = first[1..]
+    byte = first[0].get(i) else 0
+    q_of_joined(rest, second, i)
+    field.double_distributes(q_byte(rest, i), doubled(q_byte(second, i), rest.size), byte)
+  }
+}
+
+// What `append` leaves, when it's given the P and Q of the stripe `whole`.
+internal proof fn appends_stripe(narrow: Parity, first: [[u8]], whole: [[u8]], merged: Parity) {
+  spec width = whole.size - 2
+
+  require narrow.is_of(first), is_stripe(whole), whole[width].size == narrow.p.size
+  require merged.width == narrow.width + width, merged.p.size == narrow.p.size
+  require every i in 0..merged.p.size {
+    merged.p[i] == narrow.p[i] ^ whole[width][i]
+      and merged.q[i] == narrow.q[i] ^ doubled(whole[width + 1][i], narrow.width)
+  }
+
+  claim merged.is_of(first + whole[..width])
+
+  second = whole[..width]
+  prove every i in 0..merged.p.size {
+    merged.p[i] == p_byte(first + second, i) and merged.q[i] == q_byte(first + second, i)
+  } by {
+    p_of_joined(first, second, i)
+    q_of_joined(first, second, i)
+  }
+}
