@@ -2,6 +2,22 @@
 
 part of stripes
 
+// The bytes that a file was added with, or none if there's no such file.
+pub spec fn Archive.contents(self, file: FileId) -> [u8]? {
+  found = @files.get(file) else return none
+  padded = joined(found.shards)
+  padded[..min(found.size, padded.size)]
+}
+
+spec fn joined(shards: [[u8]]) -> [u8] { shards.flat_map(shard => shard) }
+
+// Whether each file of an earlier archive is still here, with the same contents.
+spec fn Archive.has_files_of(self, earlier: Archive) -> Bool {
+  every i, was in earlier.files {
+    @files.get(i) is some(file) and file.size == was.size and file.shards == was.shards
+  }
+}
+
 spec fn have_size(catalog: Catalog, size: Int) -> Bool {
   every _, entry in catalog {
     every shard in entry.shards { shard.size == size }

@@ -45,6 +45,8 @@ pub type Archive {
   }
   claim every job in @run.jobs { are_spare(job.written, @catalog, @drives.next_serial) }
   claim every job in @run.jobs { is_staged(job, @catalog, @drives) }
+  // No call changes what a file holds, once it has been added.
+  claim every method except [write_stripe] { @has_files_of(old self) }
 
 // A file is cut into pieces of one shard each. `homes` says where each is, and `shards` what it
 // held when the file was added.
@@ -100,26 +102,42 @@ pub fn Archive.new(drive_count: Size, shard_size: ShardSize) -> Archive {
 // Stores a file in stripes of its own, of `width` data shards each. Its last stripe may be
 // narrower, and its last shard is padded with zeros.
 pub fn Archive.add(edit self, bytes: [u8], width: Width, popularity: Int) -> FileId fails Error {
+  claim if succeeds { @contents(result) == bytes }
+
   piece_count = bytes.size.ceil_div(@shard_size)
   needed = min(width, piece_count) + 2
   if piece_count > 0 and @drives.loads().working_count() < needed { fail :too_few_drives(needed) }
 
   file = @files.size
   @files.push(File { size: bytes.size, popularity })
-  for first in 0..piece_count by width {
-    @write_stripe(file, cut(bytes, first, min(width, piece_count - first), @shard_size))
+  proof empty_file_is_housed(old @files, @files, @catalog)
+  var done = 0
+  while done < piece_count {
+    invariant @has_files_of(old self)
+      and @files.size == file + 1
+      and @files[file].size == bytes.size
+    invariant @files[file].shards.size == done and done <= piece_count
+    invariant are_pieces(@files[file].shards, bytes, 0, @shard_size)
+
+    count = min(width, piece_count - done)
+    @write_stripe(file, cut(bytes, done, count, @shard_size))
+    done += count
   }
 
+  proof pieces_join(@files[file].shards, bytes, @shard_size)
   file
 }
 
 // Returns a file's bytes, and rebuilds any that were on lost drives.
 pub fn Archive.read(edit self, file: FileId) -> List<u8> fails Error {
+  claim if succeeds { @contents(file) == result }
+
   if file >= @files.size { fail :unknown_file(file) }
 
   var bytes = List<u8>()
   for index, home in @files[file].homes {
     invariant @drives.keeps_all_of(old @drives) and @drives.has_losses_of(old @drives)
+    invariant bytes == joined(@files[file].shards[..index])
 
     proof stay_stored(@catalog, old @drives, @drives)
     prove home_of(@files, Piece { file, index }) == home
@@ -202,7 +220,7 @@ fn Archive.popularity(self, entry: Entry) -> Int {
 
 // Returns `count` pieces of a file, each padded with zeros.
 fn cut(bytes: [u8], first: Size, count: Size, size: ShardSize) -> List<List<u8>> {
-  claim result.size == count and every shard in result { shard.size == size }
+  claim result.size == count and are_pieces(result, bytes, first, size)
 
   List.filled_by(count, i => {
     var shard = copy bytes[(first + i) * size..].first_items(size)
@@ -214,6 +232,10 @@ fn cut(bytes: [u8], first: Size, count: Size, size: ShardSize) -> List<List<u8>>
 // Writes a file's next pieces as a stripe on the emptiest drives.
 fn Archive.write_stripe(edit self, file: FileId, take shards: List<List<u8>>) {
   proved require every shard in shards { shard.size == @shard_size }
+  claim @files.size == old @files.size and every i, was in old @files {
+    @files[i].size == was.size
+      and @files[i].shards == if i == file { was.shards + shards } else { was.shards }
+  }
 
   spec added = shards
   stripe = @new_stripe_id()

@@ -367,3 +367,36 @@ proof fn origin_shards(catalog: Catalog, sources: [Stripe], done: Size) {
 
   prove sources[..done + 1][..done] == sources[..done]
 }
+
+// Whether these are a file's padded pieces, from number `first` on.
+spec fn are_pieces(shards: [[u8]], bytes: [u8], first: Int, size: Int) -> Bool {
+  every i, shard in shards { is_piece(shard, bytes, first + i, size) }
+}
+
+spec fn is_piece(shard: [u8], bytes: [u8], index: Int, size: Int) -> Bool {
+  shard.size == size and every i, byte in shard { byte == (bytes.get(index * size + i) else 0) }
+}
+
+proof fn pieces_join(shards: [[u8]], bytes: [u8], size: Int) {
+  require are_pieces(shards, bytes, 0, size)
+  claim joined(shards).size == shards.size * size
+  claim every i, byte in joined(shards) { byte == (bytes.get(i) else 0) }
+
+  if shards.last() is some(last) {
+    earlier = shards[..shards.size - 1]
+    pieces_join(earlier, bytes, size)
+    prove joined(shards) == joined(earlier) + last
+    prove is_piece(last, bytes, earlier.size, size)
+  }
+}
+
+proof fn empty_file_is_housed(before: [File], after: [File], catalog: Catalog) {
+  require are_housed(before, catalog), after.size == before.size + 1
+  require identical(after[..before.size], before), after[before.size].homes.is_empty()
+  claim are_housed(after, catalog)
+
+  prove every piece: Piece {
+    home_of(after, piece) == home_of(before, piece)
+      and shard_of(after, piece) == shard_of(before, piece)
+  }
+}
