@@ -9,6 +9,56 @@ pub spec fn Archive.contents(self, file: FileId) -> [u8]? {
   padded[..min(found.size, padded.size)]
 }
 
+// Whether this drive is lost, and some stripe's shard on it hasn't been rebuilt elsewhere.
+pub spec fn Archive.is_missing(self, drive: Drive) -> Bool {
+  not @drives.is_working(drive) and any _, entry in @catalog { entry.layout.drives.has(drive) }
+}
+
+// Whether every stripe has all of its shards.
+pub spec fn Archive.is_whole(self) -> Bool {
+  every drive: Drive { not @is_missing(drive) }
+}
+
+// Whether each piece of a file is on a working drive, or in a stripe that has lost two at most.
+pub spec fn Archive.can_read(self, file: FileId) -> Bool {
+  @files.get(file) is some(found)
+    and every home in found.homes { is_readable(@catalog, @drives, home) }
+}
+
+// While no more than two drives are missing, every file can be read.
+pub proof fn survives_two_losses(archive: Archive, file: FileId, first: Drive, second: Drive) {
+  require archive.contents(file) is not none
+  require every drive: Drive {
+    if archive.is_missing(drive) { drive == first or drive == second }
+  }
+
+  claim archive.can_read(file)
+
+  prove every index, home in archive.files[file].homes {
+    is_readable(archive.catalog, archive.drives, home)
+  } by {
+    prove home_of(archive.files, Piece { file, index }) == home
+    used = archive.catalog[home.stripe].layout.drives
+    prove every drive in used {
+      archive.drives.is_working(drive) or archive.is_missing(drive)
+    }
+
+    loses_two_at_most(archive.drives, used, first, second)
+  }
+}
+
+spec fn is_readable(catalog: Catalog, drives: Drives, home: Home) -> Bool {
+  entry = catalog.get(home.stripe) else return false
+  drive = entry.layout.drives.get(home.position) else return false
+  drives.is_working(drive) or entry.losses(drives) <= 2
+}
+
+spec fn Archive.misses_no_more_than(self, earlier: Archive) -> Bool {
+  every drive: Drive {
+    if @is_missing(drive) { earlier.is_missing(drive) }
+  }
+}
+
 spec fn joined(shards: [[u8]]) -> [u8] { shards.flat_map(shard => shard) }
 
 // Whether each file of an earlier archive is still here, with the same contents.

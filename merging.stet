@@ -65,13 +65,20 @@ pub fn Archive.step(edit self) -> Step? {
   // Only a commit changes a stripe, and only when the merge is as safe as it was planned to be.
   claim result is some(:committed(_)) or identical(@catalog, old @catalog)
 
+  // No step costs a file, however many drives are already lost.
+  claim every file: FileId {
+    if (old self).can_read(file) { @can_read(file) }
+  }
+
   before = @drives.traffic
   step = @advance()
   @run.report.add_traffic(before, @drives.traffic)
+  proof files_stay_readable(old self, self)
   step
 }
 
 fn Archive.advance(edit self) -> Step? {
+  claim @adds_only_whole_stripes(old self)
   claim result is some(:moved(_)) or @drives.traffic.data_read == old @drives.traffic.data_read
   claim result is some(:committed(_)) or identical(@catalog, old @catalog)
 
@@ -113,7 +120,7 @@ fn Archive.obstacle(self, merge: Merge) -> Obstacle? {
 
 fn Archive.write_next(edit self, edit job: Job) -> Step {
   proved require @is_ready(job.merge), @is_under_way(job), job.written.size <= job.moves.size
-  claim @is_under_way(job)
+  claim @is_under_way(job) and @drives.has_losses_of(old @drives)
   claim result is :moved(_)
     or (result is :wrote_parity and @drives.traffic.data_read == old @drives.traffic.data_read)
 
@@ -178,6 +185,7 @@ fn merged_parity(catalog: Catalog, merge: Merge, edit drives: Drives) -> Parity 
 // Replaces the narrow stripes with the wide one, and returns its id. It doesn't touch the drives.
 fn Archive.commit(edit self, job: Job) -> Int {
   proved require @is_ready(job.merge), @is_under_way(job), job.written.size == job.moves.size + 2
+  claim @adds_only_whole_stripes(old self)
 
   spec homes = origins(job.merge.sources)
   spec whole = parity.stripe_of(shards_at(@catalog, homes))

@@ -1,6 +1,7 @@
 // Laws about several calls. This file is only here for its proofs, and users can't import it.
 
 import ./parity { Parity, p_byte, q_byte }
+import ./stripes { Archive, Drive, FileId }
 
 // Merging the parities of two stripes gives the parity of all their data. The result meets the same
 // condition, so this holds for any number of merges.
@@ -24,4 +25,34 @@ pub fn merged_equals_direct(first: [[u8]], second: [[u8]]) -> Bool {
   var merged = parity.encode(first)
   merge(edit merged, first, parity.encode(second), second)
   merged == parity.encode(first + second)
+}
+
+// A file reads back after any two drives are lost. The archive may be at any step of any plan, and
+// may take more steps after each loss.
+pub fn read_after_losses(
+  take archive: Archive,
+  file: FileId,
+  lost: [Drive; 2],
+  steps: [Size; 2],
+) -> List<u8>? {
+  proved require archive.is_whole(), archive.contents(file) is not none
+  claim result is some(bytes) and archive.contents(file) == bytes
+
+  lose_and_go_on(edit archive, lost[0], steps[0])
+  lose_and_go_on(edit archive, lost[1], steps[1])
+  proof stripes.survives_two_losses(archive, file, lost[0], lost[1])
+  archive.read(file) catch _ { return none }
+}
+
+fn lose_and_go_on(edit archive: Archive, lost: Drive, steps: Size) {
+  claim every file: FileId {
+    if (old archive).contents(file) is some(bytes) { archive.contents(file) == bytes }
+  }
+
+  claim every drive: Drive {
+    if archive.is_missing(drive) { drive == lost or (old archive).is_missing(drive) }
+  }
+
+  archive.lose_drive(lost) catch _ {}
+  for _ in 0..steps { _ = archive.step() }
 }

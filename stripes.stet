@@ -47,6 +47,8 @@ pub type Archive {
   claim every job in @run.jobs { is_staged(job, @catalog, @drives) }
   // No call changes what a file holds, once it has been added.
   claim every method except [write_stripe] { @has_files_of(old self) }
+  // Only the loss of a drive costs a stripe a shard.
+  claim every method except [lose_drive] { @misses_no_more_than(old self) }
 
 // A file is cut into pieces of one shard each. `homes` says where each is, and `shards` what it
 // held when the file was added.
@@ -96,6 +98,8 @@ Unrepaired is Shown {
 }
 
 pub fn Archive.new(drive_count: Size, shard_size: ShardSize) -> Archive {
+  claim result.is_whole()
+
   Archive { shard_size, drives: Drives(drive_count) }
 }
 
@@ -117,6 +121,7 @@ pub fn Archive.add(edit self, bytes: [u8], width: Width, popularity: Int) -> Fil
       and @files.size == file + 1
       and @files[file].size == bytes.size
     invariant @files[file].shards.size == done and done <= piece_count
+    invariant @misses_no_more_than(old self)
     invariant are_pieces(@files[file].shards, bytes, 0, @shard_size)
 
     count = min(width, piece_count - done)
@@ -131,15 +136,21 @@ pub fn Archive.add(edit self, bytes: [u8], width: Width, popularity: Int) -> Fil
 // Returns a file's bytes, and rebuilds any that were on lost drives.
 pub fn Archive.read(edit self, file: FileId) -> List<u8> fails Error {
   claim if succeeds { @contents(file) == result }
+  claim succeeds == (old self).can_read(file)
 
   if file >= @files.size { fail :unknown_file(file) }
 
   var bytes = List<u8>()
   for index, home in @files[file].homes {
     invariant @drives.keeps_all_of(old @drives) and @drives.has_losses_of(old @drives)
+    invariant every earlier in @files[file].homes[..index] {
+      is_readable(@catalog, old @drives, earlier)
+    }
+
     invariant bytes == joined(@files[file].shards[..index])
 
     proof stay_stored(@catalog, old @drives, @drives)
+    proof same_losses(@catalog, old @drives, @drives, home)
     prove home_of(@files, Piece { file, index }) == home
     if not @catalog[home.stripe].read(home.position, edit @drives, edit bytes) {
       fail :lost_file(file)
@@ -158,6 +169,10 @@ pub fn Archive.set_popularity(edit self, file: FileId, popularity: Int) fails Er
 
 // Destroys a drive and all that's on it.
 pub fn Archive.lose_drive(edit self, drive: Drive) fails Error {
+  claim every other: Drive {
+    if @is_missing(other) { other == drive or (old self).is_missing(other) }
+  }
+
   if drive >= @drives.count() { fail :unknown_drive(drive) }
   @drives.lose(drive)
 }
@@ -168,8 +183,16 @@ pub fn Archive.add_drive(edit self) -> Drive { @drives.add() }
 // Rebuilds each lost shard on a working drive that its stripe doesn't use. If some can't be, it
 // rebuilds all the others before it fails.
 pub fn Archive.repair(edit self) fails Unrepaired {
+  claim if succeeds { @is_whole() }
+
   var left = Unrepaired {}
-  for id in @damaged_stripes() {
+  damaged = @damaged_stripes()
+  for done, id in damaged {
+    invariant @misses_no_more_than(old self)
+    invariant if left == (Unrepaired {}) {
+      every stripe, entry in @catalog { entry.is_whole(@drives) or damaged[done..].has(stripe) }
+    }
+
     match @repair_stripe(id) {
       :whole => {}
       :short_of_drives => left.short_of_drives.push(id)
@@ -181,6 +204,8 @@ pub fn Archive.repair(edit self) fails Unrepaired {
 }
 
 fn Archive.damaged_stripes(self) -> List<Int> {
+  claim every id, entry in @catalog { entry.is_whole(@drives) or result.has(id) }
+
   var damaged = List<Int>()
   for id, entry in @catalog {
     if not @drives.are_working(entry.layout.drives) { damaged.push(id) }
@@ -190,6 +215,9 @@ fn Archive.damaged_stripes(self) -> List<Int> {
 }
 
 fn Archive.repair_stripe(edit self, id: Int) -> Repair {
+  claim changes_only(old @catalog, @catalog, id) and @drives.has_losses_of(old @drives)
+  claim if result is :whole { @catalog[id].is_whole(@drives) }
+
   rebuilt = @catalog[id].rebuild(edit @drives)
   proof stay_stored(@catalog, old @drives, @drives)
   shards = rebuilt else return :beyond_repair
@@ -394,8 +422,20 @@ fn Entry.restore(edit self, take shards: Map<Size, List<u8>>, edit drives: Drive
   claim @pieces == old @pieces and @shards == old @shards
   claim are_renewed(old @serials, @serials, old drives.next_serial, drives.next_serial)
   claim @is_on(drives) and drives.keeps_all_of(old drives) and drives.has_losses_of(old drives)
+  claim every position, drive in @layout.drives {
+    drives.is_working(drive)
+      or (drive == (old @layout).drives[position] and not (result and shards.has(position)))
+  }
 
-  for position, shard in take shards {
+  for position in 0..@serials.size {
+    invariant @layout.drives.size == (old @layout).drives.size and drives.has_losses_of(old drives)
+    invariant every i in position..@serials.size { shards.has(i) == (old shards).has(i) }
+    invariant every i, drive in @layout.drives {
+      drives.is_working(drive)
+        or (drive == (old @layout).drives[i] and (i >= position or not (old shards).has(i)))
+    }
+
+    shard = shards.swap_remove(position) else continue
     spare = drives.loads().emptiest(@layout.drives) else return false
     var moved = copy @layout.drives
     moved[position] = spare

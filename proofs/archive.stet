@@ -400,3 +400,50 @@ proof fn empty_file_is_housed(before: [File], after: [File], catalog: Catalog) {
       and shard_of(after, piece) == shard_of(before, piece)
   }
 }
+
+proof fn same_losses(catalog: Catalog, earlier: Drives, drives: Drives, home: Home) {
+  require drives.has_losses_of(earlier)
+  claim is_readable(catalog, drives, home) == is_readable(catalog, earlier, home)
+}
+
+// Whether no drive has been lost, and each stripe is either as it was, or whole.
+spec fn Archive.adds_only_whole_stripes(self, earlier: Archive) -> Bool {
+  @drives.has_losses_of(earlier.drives) and every id, entry in @catalog {
+    entry.is_whole(@drives) or identical(earlier.catalog.get(id), @catalog.get(id))
+  }
+}
+
+proof fn files_stay_readable(before: Archive, after: Archive) {
+  require after.adds_only_whole_stripes(before), after.has_files_of(before)
+  claim every file: FileId {
+    if before.can_read(file) { after.can_read(file) }
+  } by {
+    prove every index, home in after.files[file].homes {
+      is_readable(after.catalog, after.drives, home)
+    } by {
+      piece = Piece { file, index }
+      prove home_of(after.files, piece) == home and piece_at(after.catalog, home) == piece
+      if not after.catalog[home.stripe].is_whole(after.drives) {
+        prove piece_at(before.catalog, home) == piece and home_of(before.files, piece) == home
+        same_losses(before.catalog, before.drives, after.drives, home)
+      }
+    }
+  }
+}
+
+proof fn loses_two_at_most(drives: Drives, used: [Drive], first: Drive, second: Drive) {
+  require every i in 0..used.size {
+    every j in 0..i { used[i] != used[j] }
+  }
+
+  require every drive in used {
+    drives.is_working(drive) or drive == first or drive == second
+  }
+
+  claim used.count(drive => not drives.is_working(drive))
+    <= Int(used.has(first)) + Int(used.has(second))
+
+  if used.size > 0 {
+    loses_two_at_most(drives, used[..used.size - 1], first, second)
+  }
+}
