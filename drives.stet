@@ -17,6 +17,14 @@ pub type Drives {
   pub readonly next_serial: Int = 0,
   pub readonly traffic: Traffic = Traffic {},
 }
+  // The counters account for every byte that comes or goes, unless its drive is lost.
+  claim every method except [lose] {
+    @bytes_held() - (old self).bytes_held()
+      == (@traffic.written - old @traffic.written) - (@traffic.freed - old @traffic.freed)
+  }
+  claim every disk in @disks {
+    every address, _ in disk.shards { address.serial < @next_serial }
+  }
 
 pub fn Drives.new(count: Size) -> Drives { Drives { disks: List.filled(count, Disk {}) } }
 
@@ -58,6 +66,10 @@ pub fn Drives.read(edit self, address: Address) -> Frozen<List<u8>> {
   require @is_working(address.drive)
   proved require @stored(address) is not none
   claim @stored(address) == result.value
+  claim @traffic.data_read - old @traffic.data_read
+    == if address.kind is :data_shard { result.size } else { 0 }
+  claim @traffic.parity_read - old @traffic.parity_read
+    == if address.kind is :parity_shard { result.size } else { 0 }
   claim @keeps_all_of(old self) and @has_losses_of(old self)
 
   bytes = copy (@disks[address.drive].shards.get(address) else panic("the shard was written"))
@@ -87,6 +99,10 @@ pub fn Drives.delete(edit self, address: Address) {
 
   bytes = @disks[address.drive].shards.swap_remove(address) else return
   @traffic.freed += bytes.size
+}
+
+pub spec fn Drives.bytes_held(self) -> Int {
+  @disks.sum(disk => disk.shards.values().sum(bytes => bytes.size))
 }
 
 pub spec fn Drives.stored(self, address: Address) -> [u8]? {

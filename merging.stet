@@ -52,6 +52,8 @@ pub fn Archive.report(self) -> Report { @run.report }
 
 // Begins a plan, for `step` to carry out. The archive can be used as usual between steps.
 pub fn Archive.start(edit self, plan: Plan) fails Busy {
+  claim if succeeds { @report() == (Report {}) }
+
   if not @run.jobs.is_empty() or not @run.garbage.is_empty() { fail Busy {} }
 
   @run = Run {}
@@ -65,10 +67,16 @@ pub fn Archive.step(edit self) -> Step? {
   // Only a commit changes a stripe, and only when the merge is as safe as it was planned to be.
   claim result is some(:committed(_)) or identical(@catalog, old @catalog)
 
+  // A stripe with a hot file is left alone.
+  claim @keeps_hot_stripes_of(old self)
+
   // No step costs a file, however many drives are already lost.
   claim every file: FileId {
     if (old self).can_read(file) { @can_read(file) }
   }
+
+  // The report changes by just what happened on the drives.
+  claim @has_report_of_work_since(old self)
 
   before = @drives.traffic
   step = @advance()
@@ -78,6 +86,7 @@ pub fn Archive.step(edit self) -> Step? {
 }
 
 fn Archive.advance(edit self) -> Step? {
+  claim @keeps_hot_stripes_of(old self)
   claim @adds_only_whole_stripes(old self)
   claim result is some(:moved(_)) or @drives.traffic.data_read == old @drives.traffic.data_read
   claim result is some(:committed(_)) or identical(@catalog, old @catalog)
@@ -186,6 +195,7 @@ fn merged_parity(catalog: Catalog, merge: Merge, edit drives: Drives) -> Parity 
 fn Archive.commit(edit self, job: Job) -> Int {
   proved require @is_ready(job.merge), @is_under_way(job), job.written.size == job.moves.size + 2
   claim @adds_only_whole_stripes(old self)
+  claim is_swapped(old @catalog, @catalog, job.merge.sources, result)
 
   spec homes = origins(job.merge.sources)
   spec whole = parity.stripe_of(shards_at(@catalog, homes))
@@ -335,4 +345,24 @@ spec fn Archive.is_ready(self, merge: Merge) -> Bool {
           piece.file < @files.size and @files[piece.file].popularity <= merge.popularity_threshold
         }
     }
+}
+
+// Whether each stripe is as it was, if it had a file above the threshold of the merge in hand.
+spec fn Archive.keeps_hot_stripes_of(self, earlier: Archive) -> Bool {
+  every id, entry in earlier.catalog {
+    identical(@catalog.get(id), earlier.catalog.get(id))
+      or (earlier.run.jobs.first() is some(job) and every piece in entry.pieces {
+        earlier.files.get(piece.file) is some(file)
+          and file.popularity <= job.merge.popularity_threshold
+      })
+  }
+}
+
+spec fn Archive.has_report_of_work_since(self, earlier: Archive) -> Bool {
+  (was, now) = (earlier.run.report, @run.report)
+  (before, after) = (earlier.drives.traffic, @drives.traffic)
+  now.bytes_saved - was.bytes_saved == earlier.drives.bytes_held() - @drives.bytes_held()
+    and now.parity_bytes_read - was.parity_bytes_read == after.parity_read - before.parity_read
+    and now.data_bytes_read - was.data_bytes_read == after.data_read - before.data_read
+    and now.bytes_written - was.bytes_written == after.written - before.written
 }

@@ -230,6 +230,12 @@ fn Archive.repair_stripe(edit self, id: Int) -> Repair {
 
 // Describes every stripe. Each is as popular as the most popular file that has a piece in it.
 pub fn Archive.stripes(self) -> List<Stripe> {
+  claim every stripe in result {
+    @catalog.get(stripe.id) is some(entry) and every piece in entry.pieces {
+      @files.get(piece.file) is some(file) and file.popularity <= stripe.popularity
+    }
+  }
+
   @catalog.map((id, entry) => Stripe { id, layout: entry.layout, popularity: @popularity(entry) })
 }
 
