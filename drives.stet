@@ -10,6 +10,14 @@ pub data Address { drive: Drive, kind: Kind, serial: Int }
 
 pub data Traffic { data_read: Int = 0, parity_read: Int = 0, written: Int = 0, freed: Int = 0 }
 
+// This is the only place where a read could panic, and that would take 2^63 bytes.
+pub fn Traffic.count_read(edit self, kind: Kind, size: Size) {
+  match kind {
+    :data_shard => @data_read += size
+    :parity_shard => @parity_read += size
+  }
+}
+
 type Disk { is_lost: Bool = false, shards: Map<Address, Frozen<List<u8>>> = Map() }
 
 pub type Drives {
@@ -73,11 +81,7 @@ pub fn Drives.read(edit self, address: Address) -> Frozen<List<u8>> {
   claim @keeps_all_of(old self) and @has_losses_of(old self)
 
   bytes = copy (@disks[address.drive].shards.get(address) else panic("the shard was written"))
-  match address.kind {
-    :data_shard => @traffic.data_read += bytes.size
-    :parity_shard => @traffic.parity_read += bytes.size
-  }
-
+  @traffic.count_read(address.kind, bytes.size)
   bytes
 }
 

@@ -137,6 +137,7 @@ pub fn Archive.add(edit self, bytes: [u8], width: Width, popularity: Int) -> Fil
 pub fn Archive.read(edit self, file: FileId) -> List<u8> fails Error {
   claim if succeeds { @contents(file) == result }
   claim succeeds == (old self).can_read(file)
+  claim never panics except [drives.Traffic.count_read]
 
   if file >= @files.size { fail :unknown_file(file) }
 
