@@ -39,10 +39,6 @@ pub proof fn survives_two_losses(archive: Archive, file: FileId, first: Drive, s
   } by {
     prove home_of(archive.files, Piece { file, index }) == home
     used = archive.catalog[home.stripe].layout.drives
-    prove every drive in used {
-      archive.drives.is_working(drive) or archive.is_missing(drive)
-    }
-
     loses_two_at_most(archive.drives, used, first, second)
   }
 }

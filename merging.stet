@@ -164,7 +164,6 @@ fn merged_parity(catalog: Catalog, merge: Merge, edit drives: Drives) -> Parity 
   for done, source in merge.sources {
     spec earlier = shards_at(catalog, origins(merge.sources[..done]))
 
-    invariant drives.keeps_all_of(old drives) and drives.has_losses_of(old drives)
     invariant if merged is some(so_far) { so_far.is_of(earlier) } else { done == 0 }
 
     proof stay_stored(catalog, old drives, drives)
@@ -209,8 +208,7 @@ fn Archive.commit(edit self, job: Job) -> Int {
   serials = addresses.map(address => address.serial)
   @catalog[stripe] = Entry { layout: job.merge.layout, pieces, serials, shards: proof_only(whole) }
   proof merging_houses(old @files, @files, old @catalog, @catalog, job.merge.sources, stripe)
-  proof origin_drives(old @catalog, job.merge.sources)
-  prove is_assembled(@catalog[stripe], old @catalog, job)
+  proof assembles(@catalog[stripe], old @catalog, job, addresses)
   proof merging_stores(old @catalog, @catalog, job, stripe, @drives)
   proof merging_separates(old @catalog, @catalog, job, stripe, @drives.next_serial)
 
@@ -287,10 +285,6 @@ fn remove_sources(
       }
     }
 
-    invariant every address in garbage {
-      (old garbage).has(address) or is_parity_of(sources, old catalog, address)
-    }
-
     entry = catalog.swap_remove(source.id) else panic("the merge has no obstacle")
     width = entry.layout.width()
     proof is_parity(sources, old catalog, Home { stripe: source.id, position: width })
@@ -307,8 +301,6 @@ fn rehouse(edit files: List<File>, pieces: [Piece], stripe: Int) {
   claim are_rehoused(old files, files, pieces, stripe)
 
   for position, piece in pieces {
-    invariant are_rehoused(old files, files, pieces[..position], stripe)
-
     files[piece.file].homes[piece.index] = Home { stripe, position }
   }
 }

@@ -86,11 +86,6 @@ pub fn plan(stripes: [Stripe], policy: Policy, drive_count: Size, lost_drives: [
   max_width = min(policy.max_width, loads.working_count() - 2)
   var pools = List.filled_by(parity.max_width, i => Pool(i + 1))
   for index, stripe in stripes {
-    invariant are_cold(pools, stripes, policy)
-    invariant every pool in pools {
-      every member in pool.members { member < index }
-    }
-
     is_whole = stripe.layout.drives.all(drive => not loads.drives[drive].is_lost)
     if is_whole and stripe.popularity <= policy.popularity_threshold {
       pools[stripe.layout.width() - 1].add(index, stripe.layout.data_drives())

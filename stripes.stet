@@ -114,15 +114,9 @@ pub fn Archive.add(edit self, bytes: [u8], width: Width, popularity: Int) -> Fil
 
   file = @files.size
   @files.push(File { size: bytes.size, popularity })
-  proof empty_file_is_housed(old @files, @files, @catalog)
   var done = 0
   while done < piece_count {
-    invariant @has_files_of(old self)
-      and @files.size == file + 1
-      and @files[file].size == bytes.size
     invariant @files[file].shards.size == done and done <= piece_count
-    invariant @misses_no_more_than(old self)
-    invariant are_pieces(@files[file].shards, bytes, 0, @shard_size)
 
     count = min(width, piece_count - done)
     @write_stripe(file, cut(bytes, done, count, @shard_size))
@@ -189,7 +183,6 @@ pub fn Archive.repair(edit self) fails Unrepaired {
   var left = Unrepaired {}
   damaged = @damaged_stripes()
   for done, id in damaged {
-    invariant @misses_no_more_than(old self)
     invariant if left == (Unrepaired {}) {
       every stripe, entry in @catalog { entry.is_whole(@drives) or damaged[done..].has(stripe) }
     }
@@ -219,9 +212,7 @@ fn Archive.repair_stripe(edit self, id: Int) -> Repair {
   claim changes_only(old @catalog, @catalog, id) and @drives.has_losses_of(old @drives)
   claim if result is :whole { @catalog[id].is_whole(@drives) }
 
-  rebuilt = @catalog[id].rebuild(edit @drives)
-  proof stay_stored(@catalog, old @drives, @drives)
-  shards = rebuilt else return :beyond_repair
+  shards = @catalog[id].rebuild(edit @drives) else return :beyond_repair
   is_whole = @catalog[id].restore(shards, edit @drives)
   proof writing_separates(old @catalog, @catalog, id, old @drives.next_serial, @drives.next_serial)
   proof writing_stores(old @catalog, @catalog, id, old @drives, @drives)
@@ -310,7 +301,6 @@ fn Entry.write(
   claim are_renewed([], result.serials, old drives.next_serial, drives.next_serial)
 
   checks = parity.encode(shards.map(shard => shard[..])) catch _ { panic("the shards are padded") }
-  prove shards.map(shard => shard[..]) == shards
   proof parity.completes_stripe(checks, shards)
   proof parity.makes_stripe(shards, checks.p.size)
   shards.append([checks.p, checks.q])
@@ -435,6 +425,8 @@ fn Entry.restore(edit self, take shards: Map<Size, List<u8>>, edit drives: Drive
   }
 
   for position in 0..@serials.size {
+    // The stripe is sound after each shard, so running out of spare drives does no harm.
+    invariant @is_on(drives) and @has_shards(shards) and drives.keeps_all_of(old drives)
     invariant @layout.drives.size == (old @layout).drives.size and drives.has_losses_of(old drives)
     invariant every i in position..@serials.size { shards.has(i) == (old shards).has(i) }
     invariant every i, drive in @layout.drives {

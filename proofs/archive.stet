@@ -166,13 +166,6 @@ proof fn writing_separates(before: Catalog, after: Catalog, stripe: Int, first: 
   claim every address: Address {
     if is_spare(address, before, first) { is_spare(address, after, next) }
   }
-
-  prove every home: Home {
-    if address_at(after, home) is some(address) {
-      uses_serial(before, home, address.serial)
-        or (home.stripe == stripe and first <= address.serial < next)
-    }
-  }
 }
 
 spec fn is_moved(moves: [Move], position: Int) -> Bool {
@@ -206,6 +199,32 @@ spec fn is_assembled(wide: Entry, before: Catalog, job: Job) -> Bool {
         }
       }
     }
+}
+
+// An entry keeps only serial numbers, so its layout has to give back the rest of each address.
+proof fn assembles(wide: Entry, before: Catalog, job: Job, addresses: [Address]) {
+  spec homes = origins(job.merge.sources)
+
+  require every source in job.merge.sources {
+    before.get(source.id) is some(entry) and entry.layout == source.layout
+  }
+
+  require wide.layout == job.merge.layout, job.written.size == job.moves.size + 2
+  require wide.serials == addresses.map(address => address.serial)
+  require every i, address in job.written { addresses[target(job.merge, job.moves, i)] == address }
+  require every position, home in homes {
+    is_moved(job.moves, position) or address_at(before, home) == addresses[position]
+  }
+
+  claim is_assembled(wide, before, job)
+
+  origin_drives(before, job.merge.sources)
+  prove every i, address in job.written { wide.address(target(job.merge, job.moves, i)) == address }
+  prove wide.address(homes.size) == job.written[job.moves.size]
+  prove wide.address(homes.size + 1) == job.written[job.moves.size + 1]
+  prove every position, home in homes {
+    is_moved(job.moves, position) or address_at(before, home) == wide.address(position)
+  }
 }
 
 proof fn origin_drives(catalog: Catalog, sources: [Stripe]) {
@@ -353,7 +372,6 @@ proof fn merging_stores(before: Catalog, after: Catalog, job: Job, stripe: Int, 
   wide = after[stripe]
   prove every position, shard in wide.shards { drives.keeps(wide.address(position), shard) } by {
     if position < homes.size { is_stored_at(before, drives, homes[position]) }
-    cases position < homes.size and not is_moved(job.moves, position)
   }
 }
 
@@ -364,8 +382,6 @@ proof fn origin_shards(catalog: Catalog, sources: [Stripe], done: Size) {
 
   claim shards_at(catalog, origins(sources[..done + 1]))
     == shards_at(catalog, origins(sources[..done])) + entry.shards[..entry.pieces.size]
-
-  prove sources[..done + 1][..done] == sources[..done]
 }
 
 // Whether these are a file's padded pieces, from number `first` on.
@@ -385,19 +401,6 @@ proof fn pieces_join(shards: [[u8]], bytes: [u8], size: Int) {
   if shards.last() is some(last) {
     earlier = shards[..shards.size - 1]
     pieces_join(earlier, bytes, size)
-    prove joined(shards) == joined(earlier) + last
-    prove is_piece(last, bytes, earlier.size, size)
-  }
-}
-
-proof fn empty_file_is_housed(before: [File], after: [File], catalog: Catalog) {
-  require are_housed(before, catalog), after.size == before.size + 1
-  require identical(after[..before.size], before), after[before.size].homes.is_empty()
-  claim are_housed(after, catalog)
-
-  prove every piece: Piece {
-    home_of(after, piece) == home_of(before, piece)
-      and shard_of(after, piece) == shard_of(before, piece)
   }
 }
 

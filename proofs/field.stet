@@ -53,6 +53,7 @@ pub proof fn product_commutes(a: u8, b: u8) { claim multiply(a, b) == multiply(b
 pub proof fn factors_add(a: u8, b: u8, x: u8) {
   claim multiply(a ^ b, x) == multiply(a, x) ^ multiply(b, x)
 
+  // This is the distributive law, with each product turned round.
   product_distributes(x, a, b)
   product_commutes(a, x)
   product_commutes(b, x)
@@ -99,7 +100,6 @@ pub proof fn powers_differ(m: Size, n: Size) {
   claim doubled(1, m) != 0 and (m == n or doubled(1, m) != doubled(1, n))
 
   logarithm_of_power(m)
-  logarithm_of_power(n)
 }
 
 pub proof fn zero_stays(times: Int) { claim doubled(0, times) == 0 }
@@ -111,7 +111,6 @@ pub proof fn two_unknowns(a: u8, x: u8, b: u8, y: u8) {
 
   product_distributes(a, x, y)
   factors_add(a, b, y)
-  prove ((multiply(a, x) ^ multiply(b, y)) ^ multiply(a, x ^ y)) == multiply(a ^ b, y)
   product_associates(inverse(a ^ b), a ^ b, y)
   product_commutes(inverse(a ^ b), a ^ b)
   prove multiply(1, y) == y

@@ -48,7 +48,6 @@ proof fn last_term(shards: [[u8]], i: Int) {
   if last > 0 {
     last_term(shards[1..], i)
     field.sums_swap(p_byte(shards[..last][1..], i), byte_at(shards, last, i), byte_at(shards, 0, i))
-    prove shards[1..][..last - 1] == shards[..last][1..]
     field.double_is_linear(
       q_byte(shards[..last][1..], i),
       doubled(byte_at(shards, last, i), last - 1),
@@ -176,8 +175,6 @@ internal proof fn makes_stripe(shards: [[u8]], size: Int) {
   claim is_stripe(whole) and whole.size == shards.size + 2
   claim every shard in whole { shard.size == size }
   claim every position, shard in shards { whole[position] == shard }
-
-  prove whole[..shards.size] == shards
 }
 
 internal proof fn completes_stripe(parity: Parity, shards: [[u8]]) {
