@@ -31,6 +31,15 @@ test "partners are chosen so that nothing has to move" {
   expect planned.merges.all(merge => merge.moves().is_empty())
 }
 
+test "if every partner needs a move, the one that needs fewest is chosen" {
+  var layouts: List<List<Drive>> = [[0, 1, 6, 7], [1, 2, 6, 7]]
+  best = each(0..3)
+  layouts.insert(best, [2, 3, 6, 7])
+  layouts.push([0, 1, 2, 6, 7])
+  merge = plan(stripes_on(layouts), Policy { ..policy, max_width: 5 }, 8).merges[0]
+  expect merge.sources.map(source => source.id) == [3, best] and merge.moves().size == 1
+}
+
 test "partners are found when they're far apart in the list" {
   stripes = stripes_on(List.filled(1000, [0, 1, 4, 5]) + List.filled(1000, [2, 3, 4, 5]))
   planned = plan(stripes, policy, 6)

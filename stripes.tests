@@ -191,6 +191,19 @@ test "a stripe that warms up before the commit is left as it was" {
   expect archive.stripes().map(stripe => stripe.layout) == layouts and archive.is_tidy()
 }
 
+test "the rest of a plan goes on when one merge is given up" {
+  var sample = Sample(12, 2, List.filled(9, Size(8)))
+  plan = sample.archive.plan(policy)
+  warmed = plan.merges[each(0..3)].sources.map(source => source.id)
+
+  // Each file has one stripe, whose id is the same as its own.
+  sample.archive.set_popularity(warmed[0], 6)
+  done = sample.archive.carry_out(plan)
+  expect done.skipped == [Skipped { stripes: warmed, obstacle: :stripe_warmed }]
+  expect "{done}".starts_with("merged 6 stripes into 2, and gave up 1 merge\n")
+  expect sample.archive.widths() == [2, 2, 2, 6, 6] and sample.archive.is_tidy()
+}
+
 test "a merged stripe is as popular as its most popular file, wherever that is in it" {
   var sample = crowded()
   _ = sample.archive.carry_out(sample.archive.plan(policy))
