@@ -312,6 +312,7 @@ fn Archive.data_addresses(self, merge: Merge) -> List<Address> {
   claim every i, home in origins(merge.sources) { address_at(@catalog, home) == result[i] }
 
   var addresses = List<Address>()
+  addresses.reserve(merge.layout.drives.size)
   for done, source in merge.sources {
     invariant addresses.size == origins(merge.sources[..done]).size
     invariant every i, home in origins(merge.sources[..done]) {
