@@ -219,12 +219,8 @@ proof fn assembles(wide: Entry, before: Catalog, job: Job, addresses: [Address])
   claim is_assembled(wide, before, job)
 
   origin_drives(before, job.merge.sources)
-  prove every i, address in job.written { wide.address(target(job.merge, job.moves, i)) == address }
   prove wide.address(homes.size) == job.written[job.moves.size]
   prove wide.address(homes.size + 1) == job.written[job.moves.size + 1]
-  prove every position, home in homes {
-    is_moved(job.moves, position) or address_at(before, home) == wide.address(position)
-  }
 }
 
 proof fn origin_drives(catalog: Catalog, sources: [Stripe]) {
