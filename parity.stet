@@ -11,7 +11,7 @@ pub module
 
 part proofs/parity
 
-import ./field
+import ./field { doubled, multiply }
 import ./kernels
 
 // Any more data shards would reuse a factor, and two that shared one couldn't both be rebuilt.

@@ -7,8 +7,6 @@
 
 part of parity
 
-import /field { doubled, multiply }
-
 // Whether these are the sums of the lost shards' terms, in P's equation and in Q's.
 spec fn are_sums(p_sum: [u8], q_sum: [u8], whole: [[u8]], lost: [Int]) -> Bool {
   (every shard in whole { shard.size == p_sum.size })
