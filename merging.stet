@@ -32,6 +32,12 @@ type Job { merge: Merge, moves: List<Move>, written: List<Address> = [] }
 
 // Plans merges of the archive's cold stripes, and changes nothing.
 pub fn Archive.plan(self, policy: Policy) -> Plan {
+  // Each step checks a merge against its own threshold, so that has to be the caller's.
+  claim every merge in result.merges {
+    merge.popularity_threshold == policy.popularity_threshold
+      and merge.layout.width() <= policy.max_width
+  }
+
   lost = List
     .filled_by(@drives.count(), drive => Drive(drive))
     .filter(drive => not @drives.is_working(drive))

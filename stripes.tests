@@ -216,6 +216,15 @@ test "a merged stripe is as popular as its most popular file, wherever that is i
   expect sample.archive.plan(wider).merges.is_empty()
 }
 
+test "an archive that searches less for partners moves more" {
+  archive = Sample(9, 2, [200]).archive
+  moves = [1, 256].map(search_limit => {
+    archive.plan(Policy { ..policy, search_limit }).merges.sum(merge => Int(merge.moves().size))
+  })
+
+  expect moves[0] > moves[1]
+}
+
 test "a plan that's made while a drive is lost is carried out in full" {
   var archive = Sample(12, 2, [48]).archive
   archive.lose_drive(each(0..12))
