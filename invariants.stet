@@ -9,6 +9,9 @@ pub spec fn Archive.contents(self, file: FileId) -> [u8]? {
   padded[..min(found.size, padded.size)]
 }
 
+// The popularity that the caller last gave a file, or none if there's no such file.
+pub spec fn Archive.popularity_of(self, file: FileId) -> Int? { @files.get(file)?.popularity }
+
 // Whether this drive is lost, and some stripe's shard on it hasn't been rebuilt elsewhere.
 pub spec fn Archive.is_missing(self, drive: Drive) -> Bool {
   not @drives.is_working(drive) and any _, entry in @catalog { entry.layout.drives.has(drive) }

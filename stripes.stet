@@ -47,6 +47,10 @@ pub type Archive {
   claim every job in @run.jobs { is_staged(job, @catalog, @drives) }
   // No call changes what a file holds, once it has been added.
   claim every method except [write_stripe] { @has_files_of(old self) }
+  // A file stays as popular as the caller last said, so it can't be merged by mistake.
+  claim every method except [set_popularity] {
+    every file in 0..old @files.size { @popularity_of(file) == (old self).popularity_of(file) }
+  }
   // Only the loss of a drive costs a stripe a shard.
   claim every method except [lose_drive] { @misses_no_more_than(old self) }
 
@@ -100,7 +104,9 @@ pub fn Archive.new(drive_count: Size, shard_size: ShardSize) -> Archive {
 // Stores a file in stripes of its own, of `width` data shards each. Its last stripe may be
 // narrower, and its last shard is padded with zeros.
 pub fn Archive.add(edit self, bytes: [u8], width: Width, popularity: Int) -> FileId fails Error {
-  claim if succeeds { @contents(result) == bytes }
+  claim if succeeds {
+    @contents(result) == bytes and @popularity_of(result) == popularity
+  }
 
   piece_count = bytes.size.ceil_div(@shard_size)
   needed = min(width, piece_count) + 2
@@ -152,6 +158,12 @@ pub fn Archive.read(edit self, file: FileId) -> List<u8> fails Error {
 }
 
 pub fn Archive.set_popularity(edit self, file: FileId, popularity: Int) fails Error {
+  claim succeeds == (file < @files.size)
+  claim if succeeds { @popularity_of(file) == popularity }
+  claim every other: FileId {
+    other == file or @popularity_of(other) == (old self).popularity_of(other)
+  }
+
   if file >= @files.size { fail :unknown_file(file) }
   @files[file].popularity = popularity
 }
