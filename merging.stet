@@ -48,6 +48,8 @@ pub fn Archive.plan(self, policy: Policy) -> Plan {
 
 // Carries out a whole plan.
 pub fn Archive.carry_out(edit self, plan: Plan) -> Report fails Busy {
+  claim if succeeds { result == @report() } else { identical(self, old self) }
+
   @start(plan)
   while @step() is not none {}
   @report()
@@ -58,7 +60,7 @@ pub fn Archive.report(self) -> Report { @run.report }
 
 // Begins a plan, for `step` to carry out. The archive can be used as usual between steps.
 pub fn Archive.start(edit self, plan: Plan) fails Busy {
-  claim if succeeds { @report() == (Report {}) }
+  claim if succeeds { @report() == (Report {}) } else { identical(self, old self) }
 
   if not @run.jobs.is_empty() or not @run.garbage.is_empty() { fail Busy {} }
 

@@ -51,6 +51,8 @@ pub type Archive {
   claim every method except [set_popularity] {
     every file in 0..old @files.size { @popularity_of(file) == (old self).popularity_of(file) }
   }
+  // The report is only about the plan, so it leaves out downloads, new files and repairs.
+  claim every pub method except [start, step, carry_out] { @report() == (old self).report() }
   // Only the loss of a drive costs a stripe a shard.
   claim every method except [lose_drive] { @misses_no_more_than(old self) }
 
