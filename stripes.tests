@@ -105,6 +105,11 @@ test "a stripe that's beyond repair doesn't stop the others' repair" {
   expect sample.readable_without([4, 5]) == [1]
 }
 
+test "a repair's failure says how many stripes are left, and why" {
+  left = Unrepaired { short_of_drives: [4], beyond_repair: [5, 6] }
+  expect "{left}" == "1 stripe needs more drives, and 2 can't be rebuilt"
+}
+
 const policy = Policy { popularity_threshold: 5, max_width: 6 }
 
 // Three stripes of width 2, which are on all nine drives between them and have one shard to move.
@@ -375,6 +380,45 @@ fn Sample.checked_plan(self, max_width: Width, popularities: [Int]) -> Plan {
   plan
 }
 
+// Whether this is really in a merge's way, going by the stripes and the drives.
+fn Archive.has_obstacle(self, merge: Merge, obstacle: Obstacle) -> Bool {
+  kept = @stripes().filter(stripe => {
+    merge.sources.any(source => source.id == stripe.id and source.layout == stripe.layout)
+  })
+
+  involved = merge.layout.drives + merge.sources.flat_map(source => source.layout.drives)
+  match obstacle {
+    :stripe_changed => kept.size < merge.sources.size
+    :stripe_warmed => kept.any(stripe => stripe.popularity > merge.popularity_threshold)
+    :drive_lost => not @drives.are_working(involved)
+  }
+}
+
+fn Archive.shards_lost(self, stripe: Stripe) -> Int {
+  stripe.layout.drives.count(drive => not @drives.is_working(drive))
+}
+
+// Repairs, and checks that each shard that stays lost can't be rebuilt or has nowhere to go.
+fn Archive.checked_repair(edit self) fails Unrepaired {
+  working = @drives.loads().working_count()
+  var expected = Unrepaired {}, left = List<Int>()
+  for stripe in @stripes() {
+    shortfall = max(stripe.layout.drives.size - working, 0)
+    if @shards_lost(stripe) > 2 {
+      expected.beyond_repair.push(stripe.id)
+      left.push(@shards_lost(stripe))
+    } else {
+      if shortfall > 0 { expected.short_of_drives.push(stripe.id) }
+      left.push(shortfall)
+    }
+  }
+
+  var unrepaired = Unrepaired {}
+  @repair() catch e { unrepaired = e }
+  expect unrepaired == expected and @stripes().map(stripe => @shards_lost(stripe)) == left
+  if unrepaired != (Unrepaired {}) { fail unrepaired }
+}
+
 // Takes one step of a plan, and checks the rules that are about single steps.
 fn Sample.checked_step(edit self, popularities: [Int]) {
   before = copy self
@@ -383,6 +427,9 @@ fn Sample.checked_step(edit self, popularities: [Int]) {
   expect before.readable_without([]).all(file => readable.has(file))
   expect @archive.has_true_parity()
   expect @archive.report() == expected_report(before.archive, @archive, step)
+  if step is some(:skipped(obstacle)) {
+    expect before.archive.has_obstacle(before.archive.run.jobs[0].merge, obstacle)
+  }
 
   data_read = @archive.drives.traffic.data_read - before.archive.drives.traffic.data_read
   expect data_read == if step is some(:moved(_)) { 4 } else { 0 }
@@ -414,7 +461,7 @@ test "the rules hold whatever happens between steps" (seed: Int) {
         losses_since_repair += 1
       }
       1 => {
-        sample.archive.repair() catch _ { continue }
+        sample.archive.checked_repair() catch _ { continue }
         losses_since_repair = 0
       }
       2 => _ = sample.archive.add_drive()
