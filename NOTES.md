@@ -5,6 +5,10 @@
 - **May a move read a data shard?** The spec says that computing merged parity reads none, and also that shards move. A move has to read the shard that it copies, so the report counts those bytes apart from the parity's.
 - **How wide is wide?** The caller says. Wider stripes cost more to repair, so there's no default.
 - **What is the space saved, partway through a plan?** Here it's what the plan has deleted less what it has written, so it's negative until the first merge has deleted enough. A shard that goes with a lost drive was never deleted, so it isn't counted as saved.
+- **Should a merge leave drives to repair onto?** Here it needn't. On 18 drives, four stripes of width 4 merge into one that uses all 18, and then one loss can't be repaired without a new drive, though it could have been before. The alternative is to keep two drives spare, and save less space.
+- **What should become of the files that outlive their stripe?** When a merged stripe loses three shards, a file whose own shards survive can still be read. But `repair` gives it no new parity, so one more loss can destroy it, and every later repair fails for that stripe. The caller can read the file and add it again. The alternative is for `repair` to put the surviving shards in a new stripe.
+- **Should damaged parity be noticed?** The spec has only lost drives, so shards have no checksums. With a caller's own storage, a flipped bit in one narrow stripe's parity passes into the wide one, and silently spoils a rebuild of any of its shards. The alternative is to store a checksum with each shard.
+- **Should stripes of width 1 be merged by their parity?** Their parity is twice the size of their data, so merging them reads twice what encoding afresh would. They're merged that way all the same, since the spec says to read no data shard.
 
 ## Rules that must always hold
 1. A merged stripe's parity is exactly what I'd get by computing it from the data.
