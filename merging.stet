@@ -49,6 +49,7 @@ pub fn Archive.plan(self, policy: Policy) -> Plan {
 // Carries out a whole plan.
 pub fn Archive.carry_out(edit self, plan: Plan) -> Report fails Busy {
   claim if succeeds { result == @report() } else { identical(self, old self) }
+  claim if succeeds { @has_report_of_work_since(Report {}, old @drives) }
 
   @start(plan)
   while @step() is not none {}
@@ -84,7 +85,7 @@ pub fn Archive.step(edit self) -> Step? {
   }
 
   // The report changes by just what happened on the drives.
-  claim @has_report_of_work_since(old self)
+  claim @has_report_of_work_since(old @run.report, old @drives)
 
   before = @drives.traffic
   step = @advance()
@@ -359,10 +360,11 @@ spec fn Archive.keeps_hot_stripes_of(self, earlier: Archive) -> Bool {
   }
 }
 
-spec fn Archive.has_report_of_work_since(self, earlier: Archive) -> Bool {
-  (was, now) = (earlier.run.report, @run.report)
-  (before, after) = (earlier.drives.traffic, @drives.traffic)
-  now.bytes_saved - was.bytes_saved == earlier.drives.bytes_held() - @drives.bytes_held()
+// Whether the report has changed from `was` by just what the drives have done since `earlier`.
+spec fn Archive.has_report_of_work_since(self, was: Report, earlier: Drives) -> Bool {
+  now = @run.report
+  (before, after) = (earlier.traffic, @drives.traffic)
+  now.bytes_saved - was.bytes_saved == earlier.bytes_held() - @drives.bytes_held()
     and now.parity_bytes_read - was.parity_bytes_read == after.parity_read - before.parity_read
     and now.data_bytes_read - was.data_bytes_read == after.data_read - before.data_read
     and now.bytes_written - was.bytes_written == after.written - before.written
