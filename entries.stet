@@ -135,6 +135,16 @@ fn Entry.read_survivors(self, edit drives: Drives) -> List<Frozen<List<u8>>?> {
   survivors
 }
 
+// The file of each piece that's on a lost drive.
+fn Entry.files_on_lost_drives(self, drives: Drives) -> List<FileId> {
+  var files = List<FileId>()
+  for position, piece in @pieces {
+    if not drives.is_working(@layout.drives[position]) { files.push(piece.file) }
+  }
+
+  files
+}
+
 // Writes rebuilt shards to spare drives, and returns false if those run out.
 fn Entry.restore(edit self, take shards: Map<Size, List<u8>>, edit drives: Drives) -> Bool {
   proved require @is_on(drives), @has_shards(shards)

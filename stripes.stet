@@ -87,13 +87,23 @@ Error is Shown {
 
 type Repair = whole | short_of_drives | beyond_repair
 
-// The ids of the stripes that a repair couldn't make whole.
-pub data Unrepaired { short_of_drives: List<Int> = [], beyond_repair: List<Int> = [] }
+// The ids of the stripes that a repair couldn't make whole, and the files that this cost.
+pub data Unrepaired {
+  short_of_drives: List<Int> = [],
+  beyond_repair: List<Int> = [],
+
+  // Each file that had a piece on a lost drive in a stripe that's beyond repair, in ascending
+  // order.
+  lost_files: List<FileId> = [],
+}
 
 Unrepaired is Shown {
   fn text(self) -> Text {
     waiting = @short_of_drives.size.with_noun("stripe needs", "stripes need")
-    "{waiting} more drives, and {@beyond_repair.size} can't be rebuilt"
+    stripes = "{waiting} more drives, and {@beyond_repair.size} can't be rebuilt"
+    if @lost_files.is_empty() { return stripes }
+    lost = @lost_files.size.with_noun("file is", "files are")
+    "{stripes}, so {lost} lost"
   }
 }
 
@@ -198,10 +208,15 @@ pub fn Archive.repair(edit self) fails Unrepaired {
     match @repair_stripe(id) {
       :whole => {}
       :short_of_drives => left.short_of_drives.push(id)
-      :beyond_repair => left.beyond_repair.push(id)
+      :beyond_repair => {
+        left.beyond_repair.push(id)
+        left.lost_files.append(@catalog[id].files_on_lost_drives(@drives))
+      }
     }
   }
 
+  left.lost_files.sort()
+  left.lost_files.dedup()
   if left != (Unrepaired {}) { fail left }
 }
 

@@ -91,7 +91,12 @@ test "after a repair, any two more drives can be lost" {
 test "a repair rebuilds what it has drives for, and the rest once there are more" {
   var sample = Sample(5, 2, [8])
   for drive in [0, 1] { sample.archive.lose_drive(drive) }
-  expect sample.archive.repair() fails Unrepaired { short_of_drives: [0], beyond_repair: [] }
+  expect sample.archive.repair() fails Unrepaired {
+    short_of_drives: [0],
+    beyond_repair: [],
+    lost_files: [],
+  }
+
   expect sample.readable_without([2]) == [0]
   expect sample.archive.add_drive() == 5
   sample.archive.repair()
@@ -101,13 +106,32 @@ test "a repair rebuilds what it has drives for, and the rest once there are more
 test "a stripe that's beyond repair doesn't stop the others' repair" {
   var sample = Sample(8, 2, [8, 8])
   for drive in [0, 1, 2, 7] { sample.archive.lose_drive(drive) }
-  expect sample.archive.repair() fails Unrepaired { short_of_drives: [], beyond_repair: [0] }
+  expect sample.archive.repair() fails Unrepaired {
+    short_of_drives: [],
+    beyond_repair: [0],
+    lost_files: [0],
+  }
+
   expect sample.readable_without([4, 5]) == [1]
+}
+
+test "a repair lists each lost file once, in ascending order" {
+  var archive = Sample(12, 2, [16, 8, 0, 24]).archive
+  _ = archive.carry_out(archive.plan(policy))
+  for drive in 0..12 { archive.lose_drive(drive) }
+  expect archive.repair() fails Unrepaired { lost_files: [0, 1, 3], .. }
 }
 
 test "a repair's failure says how many stripes are left, and why" {
   left = Unrepaired { short_of_drives: [4], beyond_repair: [5, 6] }
   expect "{left}" == "1 stripe needs more drives, and 2 can't be rebuilt"
+}
+
+test "a repair's failure says how many files are lost" {
+  one = Unrepaired { beyond_repair: [5], lost_files: [7] }
+  expect "{one}" == "0 stripes need more drives, and 1 can't be rebuilt, so 1 file is lost"
+  three = Unrepaired { ..one, lost_files: [0, 1, 7] }
+  expect "{three}" == "0 stripes need more drives, and 1 can't be rebuilt, so 3 files are lost"
 }
 
 const policy = Policy { popularity_threshold: 5, max_width: 6 }
@@ -398,6 +422,14 @@ fn Archive.shards_lost(self, stripe: Stripe) -> Int {
   stripe.layout.drives.count(drive => not @drives.is_working(drive))
 }
 
+// Whether a file has a piece on a lost drive in one of these stripes.
+fn Archive.has_lost_piece_in(self, file: FileId, ids: [Int]) -> Bool {
+  @files[file].homes.any(home => {
+    ids.has(home.stripe)
+      and not @drives.is_working(@catalog[home.stripe].layout.drives[home.position])
+  })
+}
+
 // Repairs, and checks that each shard that stays lost can't be rebuilt or has nowhere to go.
 fn Archive.checked_repair(edit self) fails Unrepaired {
   working = @drives.loads().working_count()
@@ -411,6 +443,10 @@ fn Archive.checked_repair(edit self) fails Unrepaired {
       if shortfall > 0 { expected.short_of_drives.push(stripe.id) }
       left.push(shortfall)
     }
+  }
+
+  for file in 0..@files.size {
+    if @has_lost_piece_in(file, expected.beyond_repair) { expected.lost_files.push(file) }
   }
 
   var unrepaired = Unrepaired {}
