@@ -41,12 +41,14 @@ pub proof fn survives_two_losses(archive: Archive, file: FileId, first: Drive, s
     is_readable(archive.catalog, archive.drives, home)
   } by {
     prove home_of(archive.files, Piece { file, index }) == home
-    used = archive.catalog[home.stripe].layout.drives
-    loses_two_at_most(archive.drives, used, first, second)
+    if home is some(found) {
+      loses_two_at_most(archive.drives, archive.catalog[found.stripe].layout.drives, first, second)
+    }
   }
 }
 
-spec fn is_readable(catalog: Catalog, drives: Drives, home: Home) -> Bool {
+spec fn is_readable(catalog: Catalog, drives: Drives, place: Home?) -> Bool {
+  home = place else return false
   entry = catalog.get(home.stripe) else return false
   drive = entry.layout.drives.get(home.position) else return false
   drives.is_working(drive) or entry.losses(drives) <= 2
@@ -159,7 +161,7 @@ spec fn target(merge: Merge, moves: [Move], index: Int) -> Int {
 
 spec fn home_of(files: [File], piece: Piece) -> Home? {
   file = files.get(piece.file) else return none
-  file.homes.get(piece.index)
+  if piece.index < file.homes.size { file.homes[piece.index] } else { none }
 }
 
 spec fn shard_of(files: [File], piece: Piece) -> [u8] {

@@ -66,6 +66,14 @@ pub fn merged_layout(data_drives: [Drive], parity_drives: [Drive], loads: Loads)
   }
 }
 
+// Lays out a stripe whose data shards are already on these drives, with its parity on the emptiest
+// of the others. Returns none if there aren't two.
+pub fn salvaged_layout(data_drives: [Drive], loads: Loads) -> Layout? {
+  var drives = copy data_drives
+  for _ in 0..2 { drives.push(try loads.emptiest(drives)) }
+  Layout(drives) catch _ { panic("the data shards were in one stripe") }
+}
+
 fn spare_drive(loads: Loads, taken: [Drive]) -> Drive {
   loads.emptiest(taken) else panic("a stripe has no more shards than there are working drives")
 }

@@ -2,7 +2,8 @@
 
 import ./drives { Traffic }
 
-// Why a merge was given up. A stripe has changed if it was merged or repaired after planning.
+// Why a merge was given up. A stripe has changed if it was merged, repaired or salvaged since the
+// plan was made.
 pub type Obstacle = stripe_changed | stripe_warmed | drive_lost
 
 // A merge that was given up, with the ids of its narrow stripes.

@@ -2,7 +2,7 @@
 
 pub module
 
-part entries, merging, invariants, proofs/archive
+part entries, merging, salvaging, invariants, proofs/archive
 
 import ./drives { Address, Drives, Kind }
 import ./parity { Parity, Width }
@@ -56,9 +56,9 @@ pub type Archive {
   // Only the loss of a drive costs a stripe a shard.
   claim every method except [lose_drive] { @misses_no_more_than(old self) }
 
-// A file is cut into pieces of one shard each. `homes` says where each is, and `shards` what it
-// held when the file was added.
-type File { size: Size, popularity: Int, homes: List<Home> = [], shards: Shards = proof_only([]) }
+// A file is cut into pieces of one shard each. `homes` says where each is, or has none for a piece
+// that a repair has given up as lost. `shards` says what each held when the file was added.
+type File { size: Size, popularity: Int, homes: List<Home?> = [], shards: Shards = proof_only([]) }
   claim @shards.size == @homes.size
 
 data Home { stripe: Int, position: Size }
@@ -90,6 +90,8 @@ type Repair = whole | short_of_drives | beyond_repair
 // The ids of the stripes that a repair couldn't make whole, and the files that this cost.
 pub data Unrepaired {
   short_of_drives: List<Int> = [],
+
+  // These are gone, unless they're short of drives too.
   beyond_repair: List<Int> = [],
 
   // Each file that had a piece on a lost drive in a stripe that's beyond repair, in ascending
@@ -148,7 +150,7 @@ pub fn Archive.read(edit self, file: FileId) -> List<u8> fails Error {
   if file >= @files.size { fail :unknown_file(file) }
 
   var bytes = List<u8>()
-  for index, home in @files[file].homes {
+  for index, place in @files[file].homes {
     invariant @drives.keeps_all_of(old @drives) and @drives.has_losses_of(old @drives)
     invariant every earlier in @files[file].homes[..index] {
       is_readable(@catalog, old @drives, earlier)
@@ -157,6 +159,7 @@ pub fn Archive.read(edit self, file: FileId) -> List<u8> fails Error {
     invariant bytes == joined(@files[file].shards[..index])
 
     proof stay_stored(@catalog, old @drives, @drives)
+    home = place else fail :lost_file(file)
     proof same_losses(@catalog, old @drives, @drives, home)
     prove home_of(@files, Piece { file, index }) == home
     if not @catalog[home.stripe].read(home.position, edit @drives, edit bytes) {
@@ -193,8 +196,9 @@ pub fn Archive.lose_drive(edit self, drive: Drive) fails Error {
 // Adds an empty drive, and returns its number.
 pub fn Archive.add_drive(edit self) -> Drive { @drives.add() }
 
-// Rebuilds each lost shard on a working drive that its stripe doesn't use. If some can't be, it
-// rebuilds all the others before it fails.
+// Rebuilds each lost shard on a working drive that its stripe doesn't use. A stripe that has lost
+// more than two is beyond repair, and its surviving data shards become a new stripe. If a stripe is
+// beyond repair or short of drives, this does all the rest of its work before it fails.
 pub fn Archive.repair(edit self) fails Unrepaired {
   claim if succeeds { @is_whole() }
 
@@ -211,6 +215,7 @@ pub fn Archive.repair(edit self) fails Unrepaired {
       :beyond_repair => {
         left.beyond_repair.push(id)
         left.lost_files.append(@catalog[id].files_on_lost_drives(@drives))
+        if not @salvage(id) { left.short_of_drives.push(id) }
       }
     }
   }
@@ -290,7 +295,7 @@ fn Archive.write_stripe(edit self, file: FileId, take shards: List<List<u8>>) {
   stripe = @new_stripe_id()
   first = @files[file].homes.size
   pieces = List.filled_by(shards.size, i => Piece { file, index: first + i })
-  homes = List.filled_by(shards.size, position => Home { stripe, position })
+  homes = List.filled_by(shards.size, position => some(Home { stripe, position }))
   layout = placement.new_layout(shards.size, stripe, @drives.loads())
   @catalog[stripe] = Entry.write(edit @drives, layout, pieces, shards)
   @files[file].homes.append(homes)

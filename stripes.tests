@@ -1,7 +1,7 @@
 import random
 
-// An archive with 4-byte shards, and what each of its files should hold.
-type Sample { archive: Archive, files: List<List<u8>> = [] }
+// An archive with 4-byte shards, what each of its files should hold, and which should be lost.
+type Sample { archive: Archive, files: List<List<u8>> = [], lost: Set<Int> = Set() }
 
 fn Sample.new(drive_count: Size, width: Width, sizes: [Size]) -> Sample {
   var sample = Sample { archive: Archive(drive_count, 4) }
@@ -30,10 +30,15 @@ fn Sample.readable_without(self, lost: [Drive]) -> List<Int> {
   readable
 }
 
+fn Sample.kept_files(self) -> List<Int> {
+  List.filled_by(@files.size, file => Int(file)).filter(file => not @lost.has(file))
+}
+
+// Whether each file reads back after any two more losses, but for the lost ones, which never do.
 fn Sample.survives_any_two_losses(self) -> Bool {
   for second in 0..@archive.drives.count() {
     for first in 0..second {
-      if @readable_without([first, second]).size < @files.size { return false }
+      if @readable_without([first, second]) != @kept_files() { return false }
     }
   }
 
@@ -370,6 +375,103 @@ test "a report adds up all the merges of its own plan, and no others" {
   }
 }
 
+const wide_policy = Policy { popularity_threshold: 0, max_width: 8 }
+
+// Four files that were merged into stripe 4, which then lost these drives.
+fn merged_without(lost: [Drive]) -> Sample {
+  var sample = Sample(12, 2, [8, 8, 8, 8])
+  _ = sample.archive.carry_out(sample.archive.plan(wide_policy))
+  [wide] = sample.archive.stripes() else panic("one merge takes every stripe")
+  expect wide.id == 4 and wide.layout.drives == [0, 1, 5, 6, 10, 11, 3, 8, 7, 4]
+  expect sample.archive.stored_bytes() == 40
+  for drive in lost { sample.archive.lose_drive(drive) }
+  sample
+}
+
+// Returns a repair's failure, and notes the files that it lists as lost.
+fn Sample.failed_repair(edit self) -> Unrepaired {
+  @archive.repair() catch left {
+    @lost.extend(left.lost_files)
+    return left
+  }
+
+  panic("the repair should have failed")
+}
+
+test "the data that outlives its stripe becomes a new stripe" {
+  var sample = merged_without([0, 1, 5])
+  expect sample.failed_repair() == Unrepaired { beyond_repair: [4], lost_files: [0, 1] }
+  [salvaged] = sample.archive.stripes() else panic("one stripe replaces the old one")
+  expect salvaged.id == 5 and salvaged.layout.data_drives() == [6, 10, 11, 3, 8]
+  expect salvaged.layout.parity_drives().all(drive => drive is 2 | 4 | 7 | 9)
+  expect sample.archive.stored_bytes() == 28 and sample.archive.has_true_parity()
+
+  traffic = sample.archive.drives.traffic
+  sample.archive.repair()
+  expect sample.archive.stripes() == [salvaged] and sample.archive.drives.traffic == traffic
+  expect sample.survives_any_two_losses()
+}
+
+test "a salvaged stripe can be merged" {
+  var sample = merged_without([0, 1, 5])
+  _ = sample.failed_repair()
+  sample.archive.repair()
+  sample.add(8, 2, 0)
+  done = sample.archive.carry_out(sample.archive.plan(wide_policy))
+  expect done.merges == 1 and done.parity_bytes_read == 16
+  expect sample.archive.widths() == [7] and sample.archive.stored_bytes() == 36
+  expect sample.kept_files() == [2, 3, 4] and sample.survives_any_two_losses()
+}
+
+test "a stripe is salvaged without its parity, and the report is left alone" {
+  var sample = merged_without([0, 4, 7])
+  expect sample.failed_repair() == Unrepaired { beyond_repair: [4], lost_files: [0] }
+  [salvaged] = sample.archive.stripes() else panic("one stripe replaces the old one")
+  expect salvaged.layout.drives == [1, 5, 6, 10, 11, 3, 8, 2, 9]
+  expect sample.archive.stored_bytes() == 36 and sample.archive.report().bytes_saved == 24
+  expect sample.readable_without([5, 6]) == [1, 2, 3]
+}
+
+test "a stripe stays as it is until there are two drives for its new parity" {
+  var sample = merged_without([0, 1, 2, 4, 5, 7])
+  before = sample.archive.stripes()
+  beyond = Unrepaired { beyond_repair: [4], lost_files: [0, 1] }
+  expect sample.failed_repair() == Unrepaired { ..beyond, short_of_drives: [4] }
+  expect sample.archive.stripes() == before and sample.archive.stored_bytes() == 20
+
+  expect sample.archive.add_drive() == 12 and sample.failed_repair() == beyond
+  expect sample.archive.stripes()[0].layout.parity_drives().sorted() == [9, 12]
+  expect sample.archive.stored_bytes() == 28
+  sample.archive.repair()
+}
+
+test "a stripe with no data left just goes" {
+  var sample = merged_without([0, 1, 5, 6, 10, 11, 3, 8])
+  expect sample.failed_repair() == Unrepaired { beyond_repair: [4], lost_files: [0, 1, 2, 3] }
+  expect sample.archive.stripes().is_empty() and sample.archive.stored_bytes() == 0
+  sample.archive.repair()
+  expect sample.readable_without([]).is_empty()
+}
+
+test "a merged stripe that loses only two shards is rebuilt, and keeps its id" {
+  var sample = merged_without([0, 1])
+  sample.archive.repair()
+  [wide] = sample.archive.stripes() else panic("the stripe is still there")
+  expect wide.id == 4 and wide.layout.drives == [2, 9, 5, 6, 10, 11, 3, 8, 7, 4]
+}
+
+test "a merge is given up if one of its stripes is salvaged" {
+  var sample = Sample(12, 2, [8, 8, 8, 8])
+  sample.archive.start(sample.archive.plan(wide_policy))
+  expect sample.archive.step() is some(:moved(_)) and sample.archive.step() == :wrote_parity
+  for drive in [4, 5, 7] { sample.archive.lose_drive(drive) }
+  expect sample.failed_repair() == Unrepaired { beyond_repair: [1], lost_files: [1] }
+  expect sample.archive.catalog[4].layout.data_drives() == [6]
+  expect sample.archive.remaining_steps()[0] == :skipped(:stripe_changed)
+  expect sample.archive.stripes().size == 4 and sample.archive.stored_bytes() == 60
+  expect sample.survives_any_two_losses()
+}
+
 // What the report should say after a step, going by how the drives and the stripes have changed.
 fn expected_report(before: Archive, after: Archive, step: Step?) -> Report {
   var expected = before.report()
@@ -424,24 +526,43 @@ fn Archive.shards_lost(self, stripe: Stripe) -> Int {
 
 // Whether a file has a piece on a lost drive in one of these stripes.
 fn Archive.has_lost_piece_in(self, file: FileId, ids: [Int]) -> Bool {
-  @files[file].homes.any(home => {
-    ids.has(home.stripe)
+  @files[file].homes.any(place => {
+    place is some(home)
+      and ids.has(home.stripe)
       and not @drives.is_working(@catalog[home.stripe].layout.drives[home.position])
   })
 }
 
-// Repairs, and checks that each shard that stays lost can't be rebuilt or has nowhere to go.
-fn Archive.checked_repair(edit self) fails Unrepaired {
+// A stripe's pieces that are on working drives, each with its drive.
+fn Archive.surviving_pieces(self, stripe: Stripe) -> List<(Piece, Drive)> {
+  pieces = @catalog[stripe.id].pieces
+  List
+    .filled_by(pieces.size, i => (pieces[i], stripe.layout.drives[i]))
+    .filter(((_, drive)) => @drives.is_working(drive))
+}
+
+// Repairs, and checks that each shard that stays lost has nowhere to go, and that the new stripes
+// are just what survived of those that were beyond repair.
+fn Archive.checked_repair(edit self) -> Unrepaired {
+  before = copy self
   working = @drives.loads().working_count()
-  var expected = Unrepaired {}, left = List<Int>()
+  var expected = Unrepaired {}, left = Map<Int, Int>(), salvaged = List<List<(Piece, Drive)>>()
   for stripe in @stripes() {
-    shortfall = max(stripe.layout.drives.size - working, 0)
-    if @shards_lost(stripe) > 2 {
-      expected.beyond_repair.push(stripe.id)
-      left.push(@shards_lost(stripe))
+    if @shards_lost(stripe) <= 2 {
+      left[stripe.id] = max(stripe.layout.drives.size - working, 0)
+      if left[stripe.id] > 0 { expected.short_of_drives.push(stripe.id) }
+      continue
+    }
+
+    expected.beyond_repair.push(stripe.id)
+    survivors = @surviving_pieces(stripe)
+    if survivors.is_empty() { continue }
+    if survivors.size + 2 <= working {
+      left[@next_stripe_id + salvaged.size] = 0
+      salvaged.push(survivors)
     } else {
-      if shortfall > 0 { expected.short_of_drives.push(stripe.id) }
-      left.push(shortfall)
+      left[stripe.id] = @shards_lost(stripe)
+      expected.short_of_drives.push(stripe.id)
     }
   }
 
@@ -451,8 +572,21 @@ fn Archive.checked_repair(edit self) fails Unrepaired {
 
   var unrepaired = Unrepaired {}
   @repair() catch e { unrepaired = e }
-  expect unrepaired == expected and @stripes().map(stripe => @shards_lost(stripe)) == left
-  if unrepaired != (Unrepaired {}) { fail unrepaired }
+  expect unrepaired == expected
+  expect Map.of(@stripes(), stripe => (stripe.id, @shards_lost(stripe))) == left
+  made =
+    @stripes().filter(stripe => not before.catalog.has(stripe.id)).sorted_by(stripe => stripe.id)
+  expect made.map(stripe => @surviving_pieces(stripe)) == salvaged
+  unrepaired
+}
+
+// Repairs, and notes the files that this reports as lost. The same files can be read afterward.
+fn Sample.checked_repair(edit self) -> Unrepaired {
+  readable = @readable_without([])
+  left = @archive.checked_repair()
+  @lost.extend(left.lost_files)
+  expect @readable_without([]) == readable and @kept_files() == readable
+  left
 }
 
 // Takes one step of a plan, and checks the rules that are about single steps.
@@ -496,10 +630,7 @@ test "the rules hold whatever happens between steps" (seed: Int) {
         sample.archive.lose_drive(rng.below(sample.archive.drives.count()))
         losses_since_repair += 1
       }
-      1 => {
-        sample.archive.checked_repair() catch _ { continue }
-        losses_since_repair = 0
-      }
+      1 => if sample.checked_repair().short_of_drives.is_empty() { losses_since_repair = 0 }
       2 => _ = sample.archive.add_drive()
       3 | 4 => {
         file = rng.below(popularities.size)
@@ -518,7 +649,7 @@ test "the rules hold whatever happens between steps" (seed: Int) {
       else => sample.checked_step(popularities)
     }
 
-    if losses_since_repair <= 2 { expect sample.readable_without([]).size == sample.files.size }
+    if losses_since_repair <= 2 { expect sample.readable_without([]) == sample.kept_files() }
   }
 
   _ = sample.archive.remaining_steps()

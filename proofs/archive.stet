@@ -29,8 +29,9 @@ proof fn adding_houses(
   }
 
   require every i in first..files[file].homes.size {
-    files[file].homes[i].stripe == stripe
-      and files[file].homes[i].position == i - first
+    files[file].homes[i] is some(home)
+      and home.stripe == stripe
+      and home.position == i - first
       and files[file].shards[i] == after[stripe].shards[i - first]
   }
 
@@ -400,7 +401,7 @@ proof fn pieces_join(shards: [[u8]], bytes: [u8], size: Int) {
   }
 }
 
-proof fn same_losses(catalog: Catalog, earlier: Drives, drives: Drives, home: Home) {
+proof fn same_losses(catalog: Catalog, earlier: Drives, drives: Drives, home: Home?) {
   require drives.has_losses_of(earlier)
   claim is_readable(catalog, drives, home) == is_readable(catalog, earlier, home)
 }
@@ -417,12 +418,12 @@ proof fn files_stay_readable(before: Archive, after: Archive) {
   claim every file: FileId {
     if before.can_read(file) { after.can_read(file) }
   } by {
-    prove every index, home in after.files[file].homes {
-      is_readable(after.catalog, after.drives, home)
+    prove every index, place in after.files[file].homes {
+      is_readable(after.catalog, after.drives, place)
     } by {
       piece = Piece { file, index }
-      prove home_of(after.files, piece) == home and piece_at(after.catalog, home) == piece
-      if not after.catalog[home.stripe].is_whole(after.drives) {
+      prove home_of(after.files, piece) == place
+      if place is some(home) and not after.catalog[home.stripe].is_whole(after.drives) {
         prove piece_at(before.catalog, home) == piece and home_of(before.files, piece) == home
         same_losses(before.catalog, before.drives, after.drives, home)
       }
