@@ -472,6 +472,51 @@ test "a merge is given up if one of its stripes is salvaged" {
   expect sample.survives_any_two_losses()
 }
 
+test "a hot stripe is salvaged, and only the files with a piece in the new one warm it" {
+  var sample = merged_without([0, 1, 5])
+  for file, popularity in [9, 7, 3, 2] { sample.archive.set_popularity(file, popularity) }
+  _ = sample.failed_repair()
+  expect sample.archive.stripes().map(stripe => (stripe.id, stripe.popularity)) == [(5, 7)]
+}
+
+test "a salvaged stripe can be repaired, and salvaged again" {
+  var sample = merged_without([0, 1, 5])
+  _ = sample.failed_repair()
+  sample.archive.lose_drive(6)
+  sample.archive.repair()
+  [salvaged] = sample.archive.stripes() else panic("the stripe is still there")
+  expect salvaged.id == 5 and sample.survives_any_two_losses()
+
+  // File 1 loses its other piece, and file 2 both of its own.
+  for drive in salvaged.layout.drives[..3] { sample.archive.lose_drive(drive) }
+  expect sample.failed_repair() == Unrepaired { beyond_repair: [5], lost_files: [1, 2] }
+  expect sample.archive.widths() == [2] and sample.survives_any_two_losses()
+}
+
+test "the widest stripe is salvaged on the drives that it leaves" {
+  var sample = Sample(257, 255, [1020])
+  drives = sample.archive.stripes()[0].layout.drives
+  for drive in drives[..3] { sample.archive.lose_drive(drive) }
+  expect sample.failed_repair() == Unrepaired { beyond_repair: [0], lost_files: [0] }
+  expect sample.archive.stripes().map(stripe => stripe.layout.drives) == [drives[3..]]
+  expect sample.archive.has_true_parity() and sample.archive.is_tidy()
+}
+
+test "three drives can be lost and repaired for at any step of a merge" (lost: [u8; 3]) {
+  set_time_limit(120s)
+  for steps in 0..=10 {
+    var sample = crowded()
+    sample.archive.run_for(steps)
+    for drive in lost { sample.archive.lose_drive(drive % 9) }
+    _ = sample.checked_repair()
+    for _ in 0..3 { _ = sample.archive.add_drive() }
+    expect sample.checked_repair().short_of_drives.is_empty()
+    _ = sample.archive.remaining_steps()
+    expect sample.archive.is_tidy() and sample.archive.has_true_parity()
+    expect sample.survives_any_two_losses()
+  }
+}
+
 // What the report should say after a step, going by how the drives and the stripes have changed.
 fn expected_report(before: Archive, after: Archive, step: Step?) -> Report {
   var expected = before.report()
@@ -614,6 +659,15 @@ fn Sample.checked_step(edit self, popularities: [Int]) {
 
 test "the rules hold whatever happens between steps" (seed: Int) {
   set_time_limit(120s)
+  check_random_run(seed, losses_at_once: 1)
+}
+
+test "the rules hold when drives are lost three at a time" (seed: Int) {
+  set_time_limit(120s)
+  check_random_run(seed, losses_at_once: 3)
+}
+
+fn check_random_run(seed: Int, losses_at_once: Size) {
   var rng = random.new(seed), sample = Sample(6 + rng.below(6), 1, [])
   var popularities = List<Int>(), losses_since_repair = 0
   for _ in 0..6 {
@@ -627,11 +681,14 @@ test "the rules hold whatever happens between steps" (seed: Int) {
   for _ in 0..80 {
     match rng.below(24) {
       0 => {
-        sample.archive.lose_drive(rng.below(sample.archive.drives.count()))
-        losses_since_repair += 1
+        for _ in 0..losses_at_once {
+          sample.archive.lose_drive(rng.below(sample.archive.drives.count()))
+        }
+
+        losses_since_repair += losses_at_once
       }
       1 => if sample.checked_repair().short_of_drives.is_empty() { losses_since_repair = 0 }
-      2 => _ = sample.archive.add_drive()
+      2 => for _ in 0..losses_at_once { _ = sample.archive.add_drive() }
       3 | 4 => {
         file = rng.below(popularities.size)
         popularities[file] = rng.below(8)

@@ -1,5 +1,5 @@
-// Merges 255 MiB into stripes of the greatest width, loses two drives and reads it all back. Unlike
-// the other tests, it's run as a built program.
+// Merges 255 MiB into stripes of the greatest width, loses two drives and reads it all back. Then
+// it tries three lost drives and a repair. Unlike the other tests, it's run as a built program.
 
 import random
 import stripes { Archive, Policy }
@@ -15,4 +15,30 @@ fn main() {
 
   for drive in [0, 129] { archive.lose_drive(drive) }
   if archive.read(file) != bytes { panic("the file is damaged") }
+
+  salvage_widest()
+}
+
+// Each file has a stripe of width 5 to itself, so most outlive the wide stripe that they end up in.
+fn salvage_widest() {
+  var archive = Archive(drive_count: 260, shard_size: 65_537), rng = random.new(2)
+  files = List.filled_by(816, _ => rng.bytes(5 * 65_537))
+  for bytes in files { _ = archive.add(bytes, width: 5, popularity: 0) }
+  _ = archive.carry_out(archive.plan(Policy { popularity_threshold: 0, max_width: 255 }))
+  for drive in [0, 129, 200] { archive.lose_drive(drive) }
+
+  var lost = List<Size>()
+  archive.repair() catch left { lost = left.lost_files }
+  if not 1 <= lost.size <= 3 * 16 { panic("each stripe should lose three files at most") }
+  archive.repair()
+
+  for drive in [1, 130] { archive.lose_drive(drive) }
+  for file, bytes in files {
+    found = archive.read(file) catch :lost_file(_) {
+      if lost.has(file) { continue }
+      panic("a file that outlived its stripe wasn't protected")
+    }
+
+    if lost.has(file) or found != bytes { panic("a file is damaged") }
+  }
 }
