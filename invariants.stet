@@ -22,15 +22,18 @@ pub spec fn Archive.is_whole(self) -> Bool {
   every drive: Drive { not @is_missing(drive) }
 }
 
+// Whether a repair has removed a stripe in which this file had lost a piece.
+pub spec fn Archive.has_given_up(self, file: FileId) -> Bool { lacks_a_home(@files, file) }
+
 // Whether each piece of a file is on a working drive, or in a stripe that has lost two at most.
 pub spec fn Archive.can_read(self, file: FileId) -> Bool {
   @files.get(file) is some(found)
     and every home in found.homes { is_readable(@catalog, @drives, home) }
 }
 
-// While no more than two drives are missing, every file can be read.
+// While no more than two drives are missing, every file can be read that wasn't already lost.
 pub proof fn survives_two_losses(archive: Archive, file: FileId, first: Drive, second: Drive) {
-  require archive.contents(file) is not none
+  require archive.contents(file) is not none, not archive.has_given_up(file)
   require every drive: Drive {
     if archive.is_missing(drive) { drive == first or drive == second }
   }
@@ -45,6 +48,10 @@ pub proof fn survives_two_losses(archive: Archive, file: FileId, first: Drive, s
       loses_two_at_most(archive.drives, archive.catalog[found.stripe].layout.drives, first, second)
     }
   }
+}
+
+spec fn lacks_a_home(files: [File], file: FileId) -> Bool {
+  files.get(file) is some(found) and any home in found.homes { home is none }
 }
 
 spec fn is_readable(catalog: Catalog, drives: Drives, place: Home?) -> Bool {
@@ -108,13 +115,19 @@ spec fn Entry.losses(self, drives: Drives) -> Int {
   @layout.drives.count(drive => not drives.is_working(drive))
 }
 
-// Whether each shard that a job has written holds what the wide stripe needs there.
+// Whether each shard that a job has written holds what the wide stripe needs there. That no longer
+// matters once one of its stripes has gone.
 spec fn is_staged(job: Job, catalog: Catalog, drives: Drives) -> Bool {
-  if job.written.is_empty() { return true }
+  if job.written.is_empty() or not has_sources(catalog, job.merge.sources) { return true }
   whole = parity.stripe_of(shards_at(catalog, origins(job.merge.sources)))
-  has_sources(catalog, job.merge.sources) and every i, address in job.written {
+  every i, address in job.written {
     whole.get(target(job.merge, job.moves, i)) is some(shard) and drives.keeps(address, shard)
   }
+}
+
+// Whether a job that has begun names no stripe from this id on, so that none of them can come back.
+spec fn predates(job: Job, stripe: Int) -> Bool {
+  job.written.is_empty() or every source in job.merge.sources { source.id < stripe }
 }
 
 // Whether each shard of each stripe has a serial number of its own, which no later write will get.
@@ -148,6 +161,7 @@ spec fn Archive.is_under_way(self, job: Job) -> Bool {
     and (every waiting in @run.jobs { waiting.written.is_empty() })
     and are_spare(job.written, @catalog, @drives.next_serial)
     and is_staged(job, @catalog, @drives)
+    and predates(job, @next_stripe_id)
 }
 
 // The position in the wide stripe of the shard that a job writes at this index.

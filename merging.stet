@@ -217,6 +217,14 @@ fn Archive.commit(edit self, job: Job) -> Int {
   serials = addresses.map(address => address.serial)
   @catalog[stripe] = Entry { layout: job.merge.layout, pieces, serials, shards: proof_only(whole) }
   proof merging_houses(old @files, @files, old @catalog, @catalog, job.merge.sources, stripe)
+  proof rehousing_finds_no_file(
+    old @files,
+    @files,
+    old @catalog,
+    @catalog[stripe].pieces,
+    stripe,
+    homes,
+  )
   proof assembles(@catalog[stripe], old @catalog, job, addresses)
   proof merging_stores(old @catalog, @catalog, job, stripe, @drives)
   proof merging_separates(old @catalog, @catalog, job, stripe, @drives.next_serial)

@@ -69,6 +69,8 @@ pub fn merged_layout(data_drives: [Drive], parity_drives: [Drive], loads: Loads)
 // Lays out a stripe whose data shards are already on these drives, with its parity on the emptiest
 // of the others. Returns none if there aren't two.
 pub fn salvaged_layout(data_drives: [Drive], loads: Loads) -> Layout? {
+  claim if result is some(found) { found.data_drives() == data_drives }
+
   var drives = copy data_drives
   for _ in 0..2 { drives.push(try loads.emptiest(drives)) }
   Layout(drives) catch _ { panic("the data shards were in one stripe") }

@@ -36,6 +36,7 @@ pub fn read_after_losses(
   steps: [Size; 2],
 ) -> List<u8>? {
   proved require archive.is_whole(), archive.contents(file) is not none
+  proved require not archive.has_given_up(file)
   claim result is some(bytes) and archive.contents(file) == bytes
 
   lose_and_go_on(edit archive, lost[0], steps[0])
@@ -47,6 +48,10 @@ pub fn read_after_losses(
 fn lose_and_go_on(edit archive: Archive, lost: Drive, steps: Size) {
   claim every file: FileId {
     if (old archive).contents(file) is some(bytes) { archive.contents(file) == bytes }
+  }
+
+  claim every file: FileId {
+    archive.has_given_up(file) == (old archive).has_given_up(file)
   }
 
   claim every drive: Drive {

@@ -2,7 +2,7 @@
 
 pub module
 
-part entries, merging, salvaging, invariants, proofs/archive
+part entries, merging, salvaging, invariants, proofs/archive, proofs/salvaging
 
 import ./drives { Address, Drives, Kind }
 import ./parity { Parity, Width }
@@ -45,6 +45,7 @@ pub type Archive {
   }
   claim every job in @run.jobs { are_spare(job.written, @catalog, @drives.next_serial) }
   claim every job in @run.jobs { is_staged(job, @catalog, @drives) }
+  claim every job in @run.jobs { predates(job, @next_stripe_id) }
   // No call changes what a file holds, once it has been added.
   claim every method except [write_stripe] { @has_files_of(old self) }
   // A file stays as popular as the caller last said, so it can't be merged by mistake.
@@ -53,6 +54,10 @@ pub type Archive {
   }
   // The report is only about the plan, so it leaves out downloads, new files and repairs.
   claim every pub method except [start, step, carry_out] { @report() == (old self).report() }
+  // Only a repair gives a file up as lost, and nothing brings it back.
+  claim every method except [repair, salvage, discard] {
+    every file: FileId { @has_given_up(file) == (old self).has_given_up(file) }
+  }
   // Only the loss of a drive costs a stripe a shard.
   claim every method except [lose_drive] { @misses_no_more_than(old self) }
 
@@ -110,7 +115,7 @@ Unrepaired is Shown {
 }
 
 pub fn Archive.new(drive_count: Size, shard_size: ShardSize) -> Archive {
-  claim result.is_whole()
+  claim result.is_whole() and every file: FileId { not result.has_given_up(file) }
 
   Archive { shard_size, drives: Drives(drive_count) }
 }

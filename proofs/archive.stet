@@ -38,23 +38,25 @@ proof fn adding_houses(
   claim are_housed(files, after)
 }
 
+spec fn differ_only_in_homes(before: [File], after: [File]) -> Bool {
+  after.size == before.size and every i, file in after {
+    file.size == before[i].size
+      and file.shards == before[i].shards
+      and file.popularity == before[i].popularity
+  }
+}
+
 // Whether these pieces have moved to this stripe, and nothing else about the files has changed.
 spec fn are_rehoused(before: [File], after: [File], pieces: [Piece], stripe: Int) -> Bool {
-  after.size == before.size
-    and (every i, file in after {
-      file.size == before[i].size
-        and file.shards == before[i].shards
-        and file.popularity == before[i].popularity
-    })
-    and every piece: Piece {
-      if pieces.has(piece) {
-        home_of(after, piece) is some(home)
-          and home.stripe == stripe
-          and pieces.get(home.position) == piece
-      } else {
-        home_of(after, piece) == home_of(before, piece)
-      }
+  differ_only_in_homes(before, after) and every piece: Piece {
+    if pieces.has(piece) {
+      home_of(after, piece) is some(home)
+        and home.stripe == stripe
+        and pieces.get(home.position) == piece
+    } else {
+      home_of(after, piece) == home_of(before, piece)
     }
+  }
 }
 
 // Whether the catalog has lost the sources and gained `stripe`, and is otherwise the same.
@@ -128,6 +130,31 @@ proof fn merging_houses(
   } by {
     origins_cover(sources, home)
   }
+}
+
+proof fn rehousing_finds_no_file(
+  old_files: [File],
+  files: [File],
+  catalog: Catalog,
+  pieces: [Piece],
+  stripe: Int,
+  homes: [Home],
+) {
+  require are_housed(old_files, catalog), are_rehoused(old_files, files, pieces, stripe)
+  require pieces.size == homes.size, every i, home in homes { piece_at(catalog, home) == pieces[i] }
+  claim every file: FileId { lacks_a_home(files, file) == lacks_a_home(old_files, file) } by {
+    if file < files.size {
+      prove files[file].homes.size == old_files[file].homes.size
+      prove every index in 0..files[file].homes.size {
+        (files[file].homes[index] is none) == (old_files[file].homes[index] is none)
+      } by {
+        prove home_of(files, Piece { file, index }) == files[file].homes[index]
+        prove home_of(old_files, Piece { file, index }) == old_files[file].homes[index]
+      }
+    }
+  }
+
+  prove every i, piece in pieces { home_of(old_files, piece) == homes[i] }
 }
 
 proof fn repairing_houses(files: [File], before: Catalog, after: Catalog, stripe: Int) {
@@ -332,10 +359,13 @@ proof fn writing_stores(
   require not before.has(stripe) or before[stripe].shards == after[stripe].shards
   claim are_stored(after, drives)
   claim every job: Job {
-    if is_staged(job, before, earlier) { is_staged(job, after, drives) }
+    if is_staged(job, before, earlier) and (before.has(stripe) or predates(job, stripe)) {
+      is_staged(job, after, drives)
+    }
   } by {
     homes = origins(job.merge.sources)
-    if has_sources(before, job.merge.sources) {
+    if not job.written.is_empty() and has_sources(after, job.merge.sources) {
+      prove has_sources(before, job.merge.sources)
       prove every home in homes { shard_at(after, home) == shard_at(before, home) }
       prove shards_at(after, homes) == shards_at(before, homes)
     }
@@ -416,13 +446,14 @@ spec fn Archive.adds_only_whole_stripes(self, earlier: Archive) -> Bool {
 proof fn files_stay_readable(before: Archive, after: Archive) {
   require after.adds_only_whole_stripes(before), after.has_files_of(before)
   claim every file: FileId {
-    if before.can_read(file) { after.can_read(file) }
+    if before.can_read(file) and not after.has_given_up(file) { after.can_read(file) }
   } by {
     prove every index, place in after.files[file].homes {
       is_readable(after.catalog, after.drives, place)
     } by {
       piece = Piece { file, index }
       prove home_of(after.files, piece) == place
+      prove place is some(home) and piece_at(after.catalog, home) == piece
       if place is some(home) and not after.catalog[home.stripe].is_whole(after.drives) {
         prove piece_at(before.catalog, home) == piece and home_of(before.files, piece) == home
         same_losses(before.catalog, before.drives, after.drives, home)
