@@ -137,6 +137,8 @@ fn Entry.read_survivors(self, edit drives: Drives) -> List<Frozen<List<u8>>?> {
 
 // The file of each piece that's on a lost drive.
 fn Entry.files_on_lost_drives(self, drives: Drives) -> List<FileId> {
+  claim every file: FileId { result.has(file) == @has_lost_piece_of(file, drives) }
+
   var files = List<FileId>()
   for position, piece in @pieces {
     if not drives.is_working(@layout.drives[position]) { files.push(piece.file) }

@@ -111,6 +111,12 @@ spec fn Entry.is_whole(self, drives: Drives) -> Bool {
   every drive in @layout.drives { drives.is_working(drive) }
 }
 
+spec fn Entry.has_lost_piece_of(self, file: FileId, drives: Drives) -> Bool {
+  any position, piece in @pieces {
+    piece.file == file and not drives.is_working(@layout.drives[position])
+  }
+}
+
 spec fn Entry.losses(self, drives: Drives) -> Int {
   @layout.drives.count(drive => not drives.is_working(drive))
 }

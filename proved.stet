@@ -45,6 +45,25 @@ pub fn read_after_losses(
   archive.read(file) catch _ { return none }
 }
 
+// After a repair that names no stripe as needing drives, a file that could be read before it reads
+// back when any two more drives are lost.
+pub fn read_after_repair(
+  take archive: Archive,
+  file: FileId,
+  lost: [Drive; 2],
+  steps: [Size; 2],
+) -> List<u8>? fails stripes.Unrepaired {
+  proved require archive.can_read(file)
+  claim if fails left { not left.short_of_drives.is_empty() }
+  claim if succeeds { result is some(bytes) and archive.contents(file) == bytes }
+
+  archive.repair() catch left {
+    if not left.short_of_drives.is_empty() { fail left }
+  }
+
+  read_after_losses(archive, file, lost, steps)
+}
+
 fn lose_and_go_on(edit archive: Archive, lost: Drive, steps: Size) {
   claim every file: FileId {
     if (old archive).contents(file) is some(bytes) { archive.contents(file) == bytes }

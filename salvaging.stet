@@ -5,6 +5,7 @@ part of stripes
 // Replaces a stripe with a new one of its surviving data shards, if it has any. Returns false, and
 // changes nothing, if there aren't two drives for their parity.
 fn Archive.salvage(edit self, id: Int) -> Bool {
+  proved require @catalog.get(id) is some(entry) and entry.losses(@drives) > 2
   claim @drives.has_losses_of(old @drives)
   claim if result {
     @adds_only_whole_stripes(old self) and not @catalog.has(id)
@@ -12,9 +13,20 @@ fn Archive.salvage(edit self, id: Int) -> Bool {
     identical(self, old self)
   }
 
+  claim every file: FileId { @can_read(file) == (old self).can_read(file) }
+  claim if result {
+    every file: FileId {
+      @has_given_up(file)
+        == ((old self).has_given_up(file)
+          or (old @catalog)[id].has_lost_piece_of(file, old @drives))
+    }
+  }
+
   kept = @catalog[id].surviving_data(@drives)
   if kept.is_empty() {
     @discard(id)
+    proof pieces_live_in(old @files, old @catalog, id)
+    proof salvaging_keeps_files(old self, self, id)
     return true
   }
 
@@ -39,6 +51,8 @@ fn Archive.salvage(edit self, id: Int) -> Bool {
   proof salvaging_houses(between.files, @files, between.catalog, @catalog, stripe)
   proof salvaging_separates(old @catalog, between.catalog, @catalog, id, stripe, kept, first)
   proof writing_stores(between.catalog, @catalog, stripe, @drives, @drives)
+  proof survivors_move(old self, between.files, self, id, stripe, kept, first)
+  proof salvaging_keeps_files(old self, self, id)
   true
 }
 

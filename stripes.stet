@@ -206,19 +206,49 @@ pub fn Archive.add_drive(edit self) -> Drive { @drives.add() }
 // beyond repair or short of drives, this does all the rest of its work before it fails.
 pub fn Archive.repair(edit self) fails Unrepaired {
   claim if succeeds { @is_whole() }
+  claim if fails left { @is_whole() or not left.short_of_drives.is_empty() }
+
+  // It costs no file that could be read, and brings none back.
+  claim every file: FileId { @can_read(file) == (old self).can_read(file) }
+  claim every file: FileId {
+    if (old self).has_given_up(file) { @has_given_up(file) }
+  }
+
+  // It lists each file that it gives up, and none that can be read.
+  claim every file: FileId {
+    if @has_given_up(file) and not (old self).has_given_up(file) {
+      fails left and left.lost_files.has(file)
+    }
+  }
+
+  claim if fails left {
+    every file in left.lost_files { not @can_read(file) }
+  }
 
   var left = Unrepaired {}
   damaged = @damaged_stripes()
   for done, id in damaged {
-    invariant if left == (Unrepaired {}) {
+    invariant if left.short_of_drives.is_empty() {
       every stripe, entry in @catalog { entry.is_whole(@drives) or damaged[done..].has(stripe) }
     }
+
+    invariant every file: FileId { @can_read(file) == (old self).can_read(file) }
+    invariant every file: FileId {
+      if (old self).has_given_up(file) {
+        @has_given_up(file)
+      } else {
+        left.lost_files.has(file) or not @has_given_up(file)
+      }
+    }
+
+    invariant every file in left.lost_files { not @can_read(file) }
 
     match @repair_stripe(id) {
       :whole => {}
       :short_of_drives => left.short_of_drives.push(id)
       :beyond_repair => {
         left.beyond_repair.push(id)
+        proof lost_pieces_lose_files(self, id)
         left.lost_files.append(@catalog[id].files_on_lost_drives(@drives))
         if not @salvage(id) { left.short_of_drives.push(id) }
       }
@@ -244,6 +274,10 @@ fn Archive.damaged_stripes(self) -> List<Int> {
 fn Archive.repair_stripe(edit self, id: Int) -> Repair {
   claim changes_only(old @catalog, @catalog, id) and @drives.has_losses_of(old @drives)
   claim if result is :whole { @catalog[id].is_whole(@drives) }
+  claim if result is :beyond_repair { @catalog[id].losses(@drives) > 2 }
+  claim every file: FileId { @can_read(file) == (old self).can_read(file) } by {
+    restoring_keeps_files(old self, self, id)
+  }
 
   shards = @catalog[id].rebuild(edit @drives) else return :beyond_repair
   is_whole = @catalog[id].restore(shards, edit @drives)

@@ -1,4 +1,5 @@
 // Why discarding a stripe, and adding one of its surviving data, keeps an archive's invariants.
+// And why a repair leaves the same files readable.
 
 part of stripes
 
@@ -206,4 +207,149 @@ proof fn salvaging_houses(
   require are_homeless(old_files, after[stripe])
   require are_rehoused(old_files, files, after[stripe].pieces, stripe)
   claim are_housed(files, after)
+}
+
+// Whether this stripe's pieces on working drives are now in a whole stripe, its others have no
+// home, and all other pieces are as they were.
+spec fn is_salvaged(before: Archive, after: Archive, id: Int) -> Bool {
+  every piece: Piece {
+    now = home_of(after.files, piece)
+    if home_of(before.files, piece) is some(was) {
+      if was.stripe != id {
+        now == was and identical(after.catalog.get(was.stripe), before.catalog.get(was.stripe))
+      } else if is_on_working_drive(before.catalog, before.drives, was) {
+        now is some(home) and is_on_working_drive(after.catalog, after.drives, home)
+      } else {
+        now is none
+      }
+    } else {
+      now is none
+    }
+  }
+}
+
+spec fn is_on_working_drive(catalog: Catalog, drives: Drives, home: Home) -> Bool {
+  address_at(catalog, home) is some(address) and drives.is_working(address.drive)
+}
+
+proof fn survivors_move(
+  before: Archive,
+  unhoused: [File],
+  after: Archive,
+  id: Int,
+  stripe: Int,
+  kept: [Size],
+  first: Int,
+) {
+  spec wide = before.catalog[id]
+  spec narrow = after.catalog[stripe]
+
+  require before.catalog.has(id), after.catalog.has(stripe), not before.catalog.has(stripe)
+  require every other: Int {
+    other == id or other == stripe or identical(after.catalog.get(other), before.catalog.get(other))
+  }
+
+  require is_narrowed(narrow, wide, kept, first), narrow.is_whole(after.drives)
+  require every position, drive in wide.layout.data_drives() {
+    kept.has(position) == before.drives.is_working(drive)
+  }
+
+  require are_unhoused(before.files, unhoused, wide.pieces)
+  require are_rehoused(unhoused, after.files, narrow.pieces, stripe)
+
+  claim is_salvaged(before, after, id)
+
+  pieces_live_in(before.files, before.catalog, id)
+  prove every piece: Piece {
+    narrow.pieces.has(piece)
+      == (home_of(before.files, piece) is some(was) and was.stripe == id and kept.has(was.position))
+  }
+}
+
+proof fn salvaging_keeps_files(before: Archive, after: Archive, id: Int) {
+  require before.catalog.get(id) is some(entry) and entry.losses(before.drives) > 2
+  require is_salvaged(before, after, id), after.drives.has_losses_of(before.drives)
+  require differ_only_in_homes(before.files, after.files)
+  claim every file: FileId { after.can_read(file) == before.can_read(file) }
+  claim every file: FileId {
+    after.has_given_up(file)
+      == (before.has_given_up(file) or before.catalog[id].has_lost_piece_of(file, before.drives))
+  } by {
+    lacks_some_piece(before.files, file)
+    lacks_some_piece(after.files, file)
+  }
+
+  pieces_live_in(before.files, before.catalog, id)
+  prove every piece: Piece { after.can_read_piece(piece) == before.can_read_piece(piece) } by {
+    same_losses(before.catalog, before.drives, after.drives, home_of(before.files, piece))
+  }
+
+  same_pieces_same_files(before, after)
+}
+
+proof fn lacks_some_piece(files: [File], file: FileId) {
+  claim lacks_a_home(files, file)
+    == (file < files.size
+      and any index in 0..files[file].homes.size { home_of(files, Piece { file, index }) is none })
+}
+
+spec fn Archive.can_read_piece(self, piece: Piece) -> Bool {
+  is_readable(@catalog, @drives, home_of(@files, piece))
+}
+
+proof fn same_pieces_same_files(before: Archive, after: Archive) {
+  require differ_only_in_homes(before.files, after.files)
+  require every piece: Piece { after.can_read_piece(piece) == before.can_read_piece(piece) }
+  claim every file: FileId { after.can_read(file) == before.can_read(file) } by {
+    if file < before.files.size {
+      prove every index, home in before.files[file].homes {
+        is_readable(before.catalog, before.drives, home)
+          == is_readable(after.catalog, after.drives, after.files[file].homes[index])
+      } by {
+        piece = Piece { file, index }
+        prove after.can_read_piece(piece) == before.can_read_piece(piece)
+      }
+    }
+  }
+}
+
+proof fn lost_pieces_lose_files(archive: Archive, id: Int) {
+  require archive.catalog.get(id) is some(entry) and entry.losses(archive.drives) > 2
+  claim every file: FileId {
+    if archive.catalog[id].has_lost_piece_of(file, archive.drives) { not archive.can_read(file) }
+  }
+
+  pieces_live_in(archive.files, archive.catalog, id)
+}
+
+// A stripe that was within repair still is, even if the spare drives ran out partway.
+proof fn restoring_keeps_files(before: Archive, after: Archive, id: Int) {
+  spec was = before.catalog[id].layout.drives
+  spec now = after.catalog[id].layout.drives
+
+  require before.catalog.has(id), changes_only(before.catalog, after.catalog, id)
+  require identical(after.files, before.files), after.drives.has_losses_of(before.drives)
+  require now.size == was.size
+  require now == was or before.catalog[id].losses(before.drives) <= 2
+  require every position, drive in now { after.drives.is_working(drive) or drive == was[position] }
+
+  claim every file: FileId { after.can_read(file) == before.can_read(file) }
+
+  loses_no_more(after.drives, was, now)
+  prove every piece: Piece { after.can_read_piece(piece) == before.can_read_piece(piece) } by {
+    same_losses(before.catalog, before.drives, after.drives, home_of(before.files, piece))
+  }
+
+  same_pieces_same_files(before, after)
+}
+
+proof fn loses_no_more(drives: Drives, was: [Drive], now: [Drive]) {
+  require now.size == was.size
+  require every position, drive in now { drives.is_working(drive) or drive == was[position] }
+  claim now.count(drive => not drives.is_working(drive))
+    <= was.count(drive => not drives.is_working(drive))
+
+  if now.size > 0 {
+    loses_no_more(drives, was[..was.size - 1], now[..now.size - 1])
+  }
 }
