@@ -232,7 +232,10 @@ pub fn Archive.repair(edit self) fails Unrepaired {
       every stripe, entry in @catalog { entry.is_whole(@drives) or damaged[done..].has(stripe) }
     }
 
+    // No stripe's turn changes which files can be read.
     invariant every file: FileId { @can_read(file) == (old self).can_read(file) }
+
+    // A file is listed before it's given up.
     invariant every file: FileId {
       if (old self).has_given_up(file) {
         @has_given_up(file)

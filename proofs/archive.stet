@@ -144,17 +144,13 @@ proof fn rehousing_finds_no_file(
   require pieces.size == homes.size, every i, home in homes { piece_at(catalog, home) == pieces[i] }
   claim every file: FileId { lacks_a_home(files, file) == lacks_a_home(old_files, file) } by {
     if file < files.size {
-      prove files[file].homes.size == old_files[file].homes.size
       prove every index in 0..files[file].homes.size {
         (files[file].homes[index] is none) == (old_files[file].homes[index] is none)
       } by {
         prove home_of(files, Piece { file, index }) == files[file].homes[index]
-        prove home_of(old_files, Piece { file, index }) == old_files[file].homes[index]
       }
     }
   }
-
-  prove every i, piece in pieces { home_of(old_files, piece) == homes[i] }
 }
 
 proof fn repairing_houses(files: [File], before: Catalog, after: Catalog, stripe: Int) {

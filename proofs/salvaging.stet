@@ -1,5 +1,5 @@
-// Why discarding a stripe, and adding one of its surviving data, keeps an archive's invariants.
-// And why a repair leaves the same files readable.
+// Why salvaging a stripe keeps an archive's invariants, and why a repair leaves the same files
+// readable.
 
 part of stripes
 
@@ -92,12 +92,6 @@ proof fn discarding_separates(before: Catalog, after: Catalog, stripe: Int, next
   } by {
     prove address_at(before, Home { stripe, position }) == before[stripe].address(position)
   }
-
-  prove every home: Home {
-    if address_at(after, home) is some(address) {
-      home.stripe != stripe and address_at(before, home) == address
-    }
-  }
 }
 
 proof fn discarding_stores(
@@ -120,10 +114,8 @@ proof fn discarding_stores(
   } by {
     homes = origins(job.merge.sources)
     if has_sources(after, job.merge.sources) {
-      prove has_sources(before, job.merge.sources)
       prove every home in homes { shard_at(after, home) == shard_at(before, home) }
       prove shards_at(after, homes) == shards_at(before, homes)
-      prove every address in job.written { drives.keeps_as_in(earlier, address) }
     }
   }
 
@@ -167,7 +159,8 @@ proof fn salvaging_separates(
   }
 }
 
-// Whether these pieces had no home, and are each a different piece with these contents.
+// Whether a stripe's pieces all differ, have no home yet, and hold what their files were added
+// with.
 spec fn are_homeless(files: [File], entry: Entry) -> Bool {
   every i, piece in entry.pieces {
     home_of(files, piece) is none
@@ -191,9 +184,6 @@ proof fn survivors_are_homeless(
   claim are_homeless(files, narrow)
 
   pieces_live_in(old_files, catalog, id)
-  prove every i, piece in narrow.pieces {
-    home_of(old_files, piece) == Home { stripe: id, position: kept[i] }
-  }
 }
 
 proof fn salvaging_houses(
@@ -336,9 +326,6 @@ proof fn restoring_keeps_files(before: Archive, after: Archive, id: Int) {
   claim every file: FileId { after.can_read(file) == before.can_read(file) }
 
   loses_no_more(after.drives, was, now)
-  prove every piece: Piece { after.can_read_piece(piece) == before.can_read_piece(piece) } by {
-    same_losses(before.catalog, before.drives, after.drives, home_of(before.files, piece))
-  }
 
   same_pieces_same_files(before, after)
 }
