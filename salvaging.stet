@@ -39,12 +39,7 @@ fn Archive.salvage(edit self, id: Int) -> Bool {
   spec between = self
   spec first = old @drives.next_serial
   proof survivors_are_homeless(old @files, @files, old @catalog, id, salvaged, kept, first)
-  prove address_at(old @catalog, Home { stripe: id, position: (old @catalog)[id].pieces.size })
-      is some(p)
-    and p.serial < first
-  prove address_at(old @catalog, Home { stripe: id, position: (old @catalog)[id].pieces.size + 1 })
-      is some(q)
-    and q.serial < first
+  proof parity_is_older(old @catalog, id, first)
   prove salvaged.is_on(@drives)
   rehouse(edit @files, salvaged.pieces, stripe)
   @catalog[stripe] = salvaged

@@ -129,6 +129,19 @@ proof fn discarding_stores(
   }
 }
 
+// This is why deleting a stripe's parity can't delete the parity that was written to replace it.
+proof fn parity_is_older(catalog: Catalog, stripe: Int, next: Int) {
+  spec entry = catalog[stripe]
+
+  require share_no_shard(catalog, next), catalog.has(stripe)
+
+  claim entry.serials[entry.pieces.size] < next and entry.serials[entry.pieces.size + 1] < next
+
+  width = entry.pieces.size
+  prove address_at(catalog, Home { stripe, position: width }) == entry.address(width)
+  prove address_at(catalog, Home { stripe, position: width + 1 }) == entry.address(width + 1)
+}
+
 // `without` is the catalog once the stripe `id` has gone, and `after` has its successor too.
 proof fn salvaging_separates(
   before: Catalog,
