@@ -1,11 +1,12 @@
-// Computes and merges the two parity shards of a stripe, and rebuilds lost shards from them. For
-// data shards d0, d1, d2…, byte by byte in GF(256):
+// Computes, merges and trims the two parity shards of a stripe, and rebuilds lost shards from them.
+// For data shards d0, d1, d2…, byte by byte in GF(256):
 //
 //   P = d0 + d1 + d2 + …
 //   Q = d0 + 2·d1 + 2²·d2 + …
 //
 // A shard's factor depends only on its position. So putting a stripe behind another of width k
-// multiplies its Q by 2^k, and the parity of the two together needs none of their data.
+// multiplies its Q by 2^k, and the parity of the two together needs none of their data. Undoing
+// that needs only the data that's taken away.
 
 pub module
 
@@ -101,6 +102,72 @@ pub fn Parity.append(edit self, width: Int, p: [u8], q: [u8]) fails Error {
   }
 
   @width = merged_width
+}
+
+// Takes data shards off the front and the back of the stripe, which leaves the parity of the run
+// between them. Either end may be empty. It works in place, and changes nothing if it fails.
+pub fn Parity.trim(edit self, front: [[u8]], back: [[u8]]) fails Error {
+  claim succeeds
+    == (front.size + back.size < old @width
+      and every shard in front + back { shard.size == old @p.size })
+  claim if fails { identical(self, old self) }
+  claim every run: List<List<u8>> {
+    if succeeds and (old self).is_of(front + run + back) { @is_of(run) }
+  }
+
+  _ = check_width(@width - front.size - back.size)
+  if front.any(shard => shard.size != @p.size) or back.any(shard => shard.size != @p.size) {
+    fail :unequal_sizes
+  }
+
+  if not back.is_empty() {
+    last = encode(back)
+    @take_off_back(last)
+    proof leaves_first(old self, self, last, back)
+  }
+
+  spec shorter = self
+  prove every run: List<List<u8>> {
+    if (old self).is_of(front + run + back) { shorter.is_of(front + run) }
+  }
+
+  if not front.is_empty() {
+    first = encode(front)
+    @take_off_front(first)
+    proof leaves_second(shorter, first, self, front)
+  }
+}
+
+// In this field, adding a term again takes it away.
+fn Parity.take_off_back(edit self, back: Parity) {
+  proved require back.width < @width, back.p.size == @p.size
+  claim is_joined(old self, self, back)
+
+  @width -= back.width
+  kernels.add(edit @p, back.p)
+  kernels.add_scaled(edit @q, field.power_of_two(@width), back.q)
+  prove every x: u8 { multiply(doubled(1, @width), x) == doubled(x, @width) } by {
+    field.scaling_is_doubling(x, @width)
+  }
+}
+
+// The shards that are left move forward, so their Q is divided by 2 for each one that goes.
+fn Parity.take_off_front(edit self, front: Parity) {
+  proved require front.width < @width, front.p.size == @p.size
+  claim is_joined(old self, front, self)
+
+  @width -= front.width
+  kernels.add(edit @p, front.p)
+  kernels.add(edit @q, front.q)
+  var divided = List.filled(@q.size, u8(0))
+  proof field.powers_differ(front.width, 0)
+  factor = field.inverse(field.power_of_two(front.width))
+  kernels.add_scaled(edit divided, factor, @q)
+  prove every x: u8 { doubled(multiply(factor, x), front.width) == x } by {
+    field.doubling_undoes_division(x, front.width)
+  }
+
+  @q = divided
 }
 
 // Takes a stripe's data shards followed by its P and Q, with none for each that's lost. Returns the

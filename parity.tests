@@ -85,6 +85,46 @@ test "a refused merge changes nothing" {
   expect parity == Parity(254, [1], [2])
 }
 
+test "trimming leaves the parity of the run between the two ends" {
+  whole = encode(["ab", "cd", "ef", "gh"])
+  var parity = copy whole
+  parity.trim([], [])
+  expect parity == whole
+  parity.trim(["ab"], ["gh"])
+  expect parity == encode(["cd", "ef"]) and parity.width == 2
+}
+
+test "a refused trim changes nothing" {
+  whole = encode(["ab", "cd", "ef", "gh"])
+  var parity = copy whole
+  expect parity.trim(["ab", "cd"], ["ef", "gh"]) fails :bad_width(0)
+  expect parity.trim(["ab", "cd", "ef"], ["ef", "gh"]) fails :bad_width(-1)
+  expect parity.trim(["abc"], []) fails :unequal_sizes
+  expect parity.trim(["abc"], ["gh"]) fails :unequal_sizes
+  expect parity.trim(["ab"], ["ef", "g"]) fails :unequal_sizes
+  expect parity == whole
+}
+
+fn check_trim(shards: [List<u8>], start: Size, end: Size) {
+  var parity = encoded(shards)
+  parity.trim(shards[..start].map(shard => shard[..]), shards[end..].map(shard => shard[..]))
+  expect parity.width == end - start and (parity.p, parity.q) == plain_encode(shards[start..end])
+}
+
+test "trimming agrees with the plain version" (seed: Int, width: Width, size: u8) {
+  start = Sim.below(width)
+  check_trim(random_shards(seed, width, size), start, start + 1 + Sim.below(width - start))
+}
+
+test "the widest stripe can be trimmed at any position" {
+  shards = random_shards(4, 255, 35)
+  for at in 0..255 {
+    check_trim(shards, at, 255)
+    check_trim(shards, 0, at + 1)
+    check_trim(shards, at, at + 1)
+  }
+}
+
 fn with_parity(shards: [List<u8>]) -> List<List<u8>> {
   (p, q) = plain_encode(shards)
   shards + [p, q]

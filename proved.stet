@@ -27,6 +27,16 @@ pub fn merged_equals_direct(first: [[u8]], second: [[u8]]) -> Bool {
   merged == parity.encode(first + second)
 }
 
+// Trimmed parity equals parity that's computed directly from the data that's left.
+pub fn trimmed_equals_direct(front: [[u8]], run: [[u8]], back: [[u8]]) -> Bool {
+  claim if succeeds { result }
+
+  var trimmed = parity.encode(front + run + back)
+  trimmed.trim(front, back)
+  prove trimmed.is_of(run)
+  trimmed == parity.encode(run)
+}
+
 // A file reads back after any two drives are lost. The archive may be at any step of any plan, and
 // may take more steps after each loss.
 pub fn read_after_losses(

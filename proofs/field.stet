@@ -115,3 +115,26 @@ pub proof fn two_unknowns(a: u8, x: u8, b: u8, y: u8) {
   product_commutes(inverse(a ^ b), a ^ b)
   prove multiply(1, y) == y
 }
+
+pub proof fn doubles_differ(x: u8, y: u8, times: Size) {
+  claim x == y or doubled(x, times) != doubled(y, times)
+
+  if times > 0 {
+    doubles_differ(x, y, times - 1)
+    a = doubled(x, times - 1)
+    b = doubled(y, times - 1)
+    prove a == b or double(a) != double(b) by bits
+  }
+}
+
+pub proof fn doubling_undoes_division(x: u8, times: Size) {
+  spec power = doubled(1, times)
+
+  require power != 0
+
+  claim doubled(multiply(inverse(power), x), times) == x
+
+  scaling_is_doubling(multiply(inverse(power), x), times)
+  product_associates(power, inverse(power), x)
+  prove multiply(1, x) == x
+}

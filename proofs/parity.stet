@@ -221,3 +221,43 @@ internal proof fn appends_stripe(narrow: Parity, first: [[u8]], whole: [[u8]], m
     q_of_joined(first, second, i)
   }
 }
+
+// Whether `whole` is what appending `second` to `first` gives.
+spec fn is_joined(whole: Parity, first: Parity, second: Parity) -> Bool {
+  whole.width == first.width + second.width
+    and first.p.size == whole.p.size
+    and second.p.size == whole.p.size
+    and every i in 0..whole.p.size {
+      whole.p[i] == first.p[i] ^ second.p[i]
+        and whole.q[i] == first.q[i] ^ doubled(second.q[i], first.width)
+    }
+}
+
+proof fn leaves_first(whole: Parity, first: Parity, second: Parity, back: [[u8]]) {
+  require is_joined(whole, first, second), second.is_of(back)
+  claim every rest: List<List<u8>> {
+    if whole.is_of(rest + back) { first.is_of(rest) }
+  } by {
+    prove every i in 0..whole.p.size {
+      first.p[i] == p_byte(rest, i) and first.q[i] == q_byte(rest, i)
+    } by {
+      p_of_joined(rest, back, i)
+      q_of_joined(rest, back, i)
+    }
+  }
+}
+
+proof fn leaves_second(whole: Parity, first: Parity, second: Parity, front: [[u8]]) {
+  require is_joined(whole, first, second), first.is_of(front)
+  claim every rest: List<List<u8>> {
+    if whole.is_of(front + rest) { second.is_of(rest) }
+  } by {
+    prove every i in 0..whole.p.size {
+      second.p[i] == p_byte(rest, i) and second.q[i] == q_byte(rest, i)
+    } by {
+      p_of_joined(front, rest, i)
+      q_of_joined(front, rest, i)
+      field.doubles_differ(second.q[i], q_byte(rest, i), front.size)
+    }
+  }
+}
