@@ -2,7 +2,7 @@
 
 pub module
 
-part entries, merging, salvaging, invariants, proofs/archive, proofs/salvaging
+part entries, merging, narrowing, salvaging, invariants, proofs/archive, proofs/narrowing
 
 import ./drives { Address, Drives, Kind }
 import ./parity { Parity, Width }
@@ -55,7 +55,7 @@ pub type Archive {
   // The report is only about the plan, so it leaves out downloads, new files and repairs.
   claim every pub method except [start, step, carry_out] { @report() == (old self).report() }
   // Only a repair gives a file up as lost, and nothing brings it back.
-  claim every method except [repair, salvage, discard] {
+  claim every method except [repair, salvage, narrow, discard] {
     every file: FileId { @has_given_up(file) == (old self).has_given_up(file) }
   }
   // Only the loss of a drive costs a stripe a shard.

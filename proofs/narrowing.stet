@@ -1,10 +1,10 @@
-// Why salvaging a stripe keeps an archive's invariants, and why a repair leaves the same files
+// Why narrowing a stripe keeps an archive's invariants, and why a repair leaves the same files
 // readable.
 
 part of stripes
 
 // Whether the catalog has lost this stripe, and is otherwise the same.
-spec fn is_removed(before: Catalog, after: Catalog, stripe: Int) -> Bool {
+spec fn is_discarded(before: Catalog, after: Catalog, stripe: Int) -> Bool {
   before.has(stripe)
     and not after.has(stripe)
     and every id: Int { id == stripe or identical(after.get(id), before.get(id)) }
@@ -21,13 +21,16 @@ spec fn are_unhoused(before: [File], after: [File], pieces: [Piece]) -> Bool {
   }
 }
 
-// Whether all that the drives kept earlier is still kept, apart from this stripe's parity.
-spec fn loses_only_parity(entry: Entry, earlier: Drives, drives: Drives) -> Bool {
+// Whether all that the drives kept earlier is still kept, apart from this stripe's shards that
+// aren't at the positions `kept`.
+spec fn deletes_no_others(entry: Entry, kept: [Size], earlier: Drives, drives: Drives) -> Bool {
   every address: Address {
-    address == entry.address(entry.pieces.size)
-      or address == entry.address(entry.pieces.size + 1)
-      or drives.keeps_as_in(earlier, address)
+    entry.sheds(kept, address) or drives.keeps_as_in(earlier, address)
   }
+}
+
+spec fn Entry.sheds(self, kept: [Size], address: Address) -> Bool {
+  any position in 0..@serials.size { not kept.has(position) and @address(position) == address }
 }
 
 // Whether these are positions of a stripe's data shards, in ascending order.
@@ -73,7 +76,7 @@ proof fn discarding_houses(
   after: Catalog,
   stripe: Int,
 ) {
-  require are_housed(old_files, before), is_removed(before, after, stripe)
+  require are_housed(old_files, before), is_discarded(before, after, stripe)
   require are_unhoused(old_files, files, before[stripe].pieces)
   claim are_housed(files, after)
 
@@ -81,7 +84,7 @@ proof fn discarding_houses(
 }
 
 proof fn discarding_separates(before: Catalog, after: Catalog, stripe: Int, next: Int) {
-  require share_no_shard(before, next), is_removed(before, after, stripe)
+  require share_no_shard(before, next), is_discarded(before, after, stripe)
   claim share_no_shard(after, next)
   claim every address: Address {
     if is_spare(address, before, next) { is_spare(address, after, next) }
@@ -98,13 +101,14 @@ proof fn discarding_stores(
   before: Catalog,
   after: Catalog,
   stripe: Int,
+  kept: [Size],
   earlier: Drives,
   drives: Drives,
 ) {
   spec entry = before[stripe]
 
   require are_stored(before, earlier), share_no_shard(before, earlier.next_serial)
-  require is_removed(before, after, stripe), loses_only_parity(entry, earlier, drives)
+  require is_discarded(before, after, stripe), deletes_no_others(entry, kept, earlier, drives)
 
   claim are_stored(after, drives)
   claim every job: Job {
@@ -119,9 +123,10 @@ proof fn discarding_stores(
     }
   }
 
-  width = entry.pieces.size
-  prove address_at(before, Home { stripe, position: width }) == entry.address(width)
-  prove address_at(before, Home { stripe, position: width + 1 }) == entry.address(width + 1)
+  prove every position in 0..entry.serials.size {
+    address_at(before, Home { stripe, position }) == entry.address(position)
+  }
+
   prove every id, other in after {
     every position in 0..other.serials.size { drives.keeps_as_in(earlier, other.address(position)) }
   } by {
@@ -129,21 +134,24 @@ proof fn discarding_stores(
   }
 }
 
-// This is why deleting a stripe's parity can't delete the parity that was written to replace it.
-proof fn parity_is_older(catalog: Catalog, stripe: Int, next: Int) {
+// This is why deleting some of a stripe's shards can't delete one that's kept, or the new parity.
+proof fn shards_differ(catalog: Catalog, stripe: Int, next: Int) {
   spec entry = catalog[stripe]
 
   require share_no_shard(catalog, next), catalog.has(stripe)
 
-  claim entry.serials[entry.pieces.size] < next and entry.serials[entry.pieces.size + 1] < next
-
-  width = entry.pieces.size
-  prove address_at(catalog, Home { stripe, position: width }) == entry.address(width)
-  prove address_at(catalog, Home { stripe, position: width + 1 }) == entry.address(width + 1)
+  claim every i, serial in entry.serials {
+    serial < next and every j, other in entry.serials { j == i or other != serial }
+  } by {
+    prove uses_serial(catalog, Home { stripe, position: i }, serial)
+    prove every j, other in entry.serials { j == i or other != serial } by {
+      prove uses_serial(catalog, Home { stripe, position: j }, other)
+    }
+  }
 }
 
 // `without` is the catalog once the stripe `id` has gone, and `after` has its successor too.
-proof fn salvaging_separates(
+proof fn narrowing_separates(
   before: Catalog,
   without: Catalog,
   after: Catalog,
@@ -152,7 +160,7 @@ proof fn salvaging_separates(
   kept: [Size],
   first: Int,
 ) {
-  require share_no_shard(before, first), is_removed(before, without, id)
+  require share_no_shard(before, first), is_discarded(before, without, id)
   require changes_only(without, after, stripe), is_narrowed(after[stripe], before[id], kept, first)
   claim share_no_shard(after, first + 2)
   claim every address: Address {
@@ -199,7 +207,7 @@ proof fn survivors_are_homeless(
   pieces_live_in(old_files, catalog, id)
 }
 
-proof fn salvaging_houses(
+proof fn narrowing_houses(
   old_files: [File],
   files: [File],
   before: Catalog,
@@ -212,15 +220,15 @@ proof fn salvaging_houses(
   claim are_housed(files, after)
 }
 
-// Whether this stripe's pieces on working drives are now in a whole stripe, its others have no
-// home, and all other pieces are as they were.
-spec fn is_salvaged(before: Archive, after: Archive, id: Int) -> Bool {
-  every piece: Piece {
+// Whether this stripe's pieces at the positions `kept` are now on working drives, its others have
+// no home, and all other pieces are as they were.
+spec fn keeps_only(before: Archive, after: Archive, id: Int, kept: [Size]) -> Bool {
+  differ_only_in_homes(before.files, after.files) and every piece: Piece {
     now = home_of(after.files, piece)
     if home_of(before.files, piece) is some(was) {
       if was.stripe != id {
         now == was and identical(after.catalog.get(was.stripe), before.catalog.get(was.stripe))
-      } else if is_on_working_drive(before.catalog, before.drives, was) {
+      } else if kept.has(was.position) {
         now is some(home) and is_on_working_drive(after.catalog, after.drives, home)
       } else {
         now is none
@@ -253,14 +261,10 @@ proof fn survivors_move(
   }
 
   require is_narrowed(narrow, wide, kept, first), narrow.is_whole(after.drives)
-  require every position, drive in wide.layout.data_drives() {
-    kept.has(position) == before.drives.is_working(drive)
-  }
-
   require are_unhoused(before.files, unhoused, wide.pieces)
   require are_rehoused(unhoused, after.files, narrow.pieces, stripe)
 
-  claim is_salvaged(before, after, id)
+  claim keeps_only(before, after, id, kept)
 
   pieces_live_in(before.files, before.catalog, id)
   prove every piece: Piece {
@@ -269,10 +273,13 @@ proof fn survivors_move(
   }
 }
 
-proof fn salvaging_keeps_files(before: Archive, after: Archive, id: Int) {
+proof fn salvaging_keeps_files(before: Archive, after: Archive, id: Int, kept: [Size]) {
   require before.catalog.get(id) is some(entry) and entry.losses(before.drives) > 2
-  require is_salvaged(before, after, id), after.drives.has_losses_of(before.drives)
-  require differ_only_in_homes(before.files, after.files)
+  require keeps_only(before, after, id, kept), after.drives.has_losses_of(before.drives)
+  require every position, drive in before.catalog[id].layout.data_drives() {
+    kept.has(position) == before.drives.is_working(drive)
+  }
+
   claim every file: FileId { after.can_read(file) == before.can_read(file) }
   claim every file: FileId {
     after.has_given_up(file)

@@ -1,0 +1,125 @@
+// Replaces a stripe with one that has only some of its data shards.
+
+part of stripes
+
+// Makes a new stripe of the data shards at the positions `kept`, whose parity is `checks`, and
+// discards the old one.
+fn Archive.narrow(edit self, id: Int, kept: [Size], take layout: Layout, take checks: Parity) {
+  proved require @catalog.get(id) is some(entry) and entry.can_narrow(kept, layout, checks, @drives)
+  claim @adds_only_whole_stripes(old self) and not @catalog.has(id)
+  claim keeps_only(old self, self, id, kept)
+
+  narrowed = @catalog[id].narrowed_to(kept, layout, checks, edit @drives)
+  proof stay_stored(@catalog, old @drives, @drives)
+  @discard(id, kept)
+  stripe = @new_stripe_id()
+  spec between = self
+  spec first = old @drives.next_serial
+  proof survivors_are_homeless(old @files, @files, old @catalog, id, narrowed, kept, first)
+  proof shards_differ(old @catalog, id, first)
+  prove narrowed.is_on(@drives)
+  rehouse(edit @files, narrowed.pieces, stripe)
+  @catalog[stripe] = narrowed
+  proof narrowing_houses(between.files, @files, between.catalog, @catalog, stripe)
+  proof narrowing_separates(old @catalog, between.catalog, @catalog, id, stripe, kept, first)
+  proof writing_stores(between.catalog, @catalog, stripe, @drives, @drives)
+  proof survivors_move(old self, between.files, self, id, stripe, kept, first)
+}
+
+// Removes a stripe, and deletes its shards apart from those at the positions `kept`. All of its
+// pieces are left with no home.
+fn Archive.discard(edit self, id: Int, kept: [Size]) {
+  claim is_discarded(old @catalog, @catalog, id)
+  claim are_unhoused(old @files, @files, (old @catalog)[id].pieces)
+  claim deletes_no_others((old @catalog)[id], kept, old @drives, @drives)
+  claim @drives.has_losses_of(old @drives) and @drives.next_serial == old @drives.next_serial
+
+  entry = @catalog.swap_remove(id) else panic("the stripe is in the catalog")
+  unhouse(edit @files, entry.pieces)
+  entry.delete_all_but(kept, edit @drives)
+  proof discarding_houses(old @files, @files, old @catalog, @catalog, id)
+  proof discarding_separates(old @catalog, @catalog, id, @drives.next_serial)
+  proof discarding_stores(old @catalog, @catalog, id, kept, old @drives, @drives)
+}
+
+fn unhouse(edit files: List<File>, pieces: [Piece]) {
+  claim are_unhoused(old files, files, pieces)
+
+  for piece in pieces { files[piece.file].homes[piece.index] = none }
+}
+
+fn Entry.delete_all_but(self, kept: [Size], edit drives: Drives) {
+  claim deletes_no_others(self, kept, old drives, drives)
+  claim drives.has_losses_of(old drives) and drives.next_serial == old drives.next_serial
+
+  for position in 0..@serials.size {
+    invariant deletes_no_others(self, kept, old drives, drives)
+
+    if not kept.has(position) { drives.delete(@address(position)) }
+  }
+}
+
+// Writes the parity of the data shards at these positions, and returns the stripe that they make.
+fn Entry.narrowed_to(
+  self,
+  kept: [Size],
+  take layout: Layout,
+  take checks: Parity,
+  edit drives: Drives,
+) -> Entry {
+  spec data_shards = @data_at(kept)
+
+  proved require @is_on(drives), @can_narrow(kept, layout, checks, drives)
+  claim is_narrowed(result, self, kept, old drives.next_serial)
+  claim result.is_on(drives) and result.is_whole(drives)
+  claim drives.keeps_all_of(old drives) and drives.has_losses_of(old drives)
+  claim drives.next_serial == old drives.next_serial + 2
+
+  proof parity.completes_stripe(checks, data_shards)
+  proof parity.makes_stripe(data_shards, checks.p.size)
+  p = drives.write(layout.parity_drives()[0], :parity_shard, checks.p)
+  q = drives.write(layout.parity_drives()[1], :parity_shard, checks.q)
+  pieces = kept.map(position => @pieces[position])
+  serials = kept.map(position => @serials[position]) + [p.serial, q.serial]
+  Entry { layout, pieces, serials, shards: proof_only(parity.stripe_of(data_shards)) }
+}
+
+// Reads the data shards at these positions, and returns their parity.
+fn Entry.encode_afresh(self, kept: [Size], edit drives: Drives) -> Parity {
+  proved require @is_on(drives), @has_data_at(kept)
+  proved require every position in kept { drives.is_working(@layout.drives[position]) }
+  claim result.is_of(@data_at(kept))
+  claim drives.keeps_all_of(old drives) and drives.has_losses_of(old drives)
+
+  var shards = List<Frozen<List<u8>>>()
+  for done, position in kept {
+    invariant drives.keeps_all_of(old drives) and drives.has_losses_of(old drives)
+    invariant shards.size == done and every i, shard in shards { shard.value == @shards[kept[i]] }
+
+    shards.push(drives.read(@address(position)))
+  }
+
+  parity.encode(shards.map(shard => shard.value[..])) catch _ {
+    panic("a stripe's shards are of one size")
+  }
+}
+
+spec fn Entry.data_at(self, positions: [Size]) -> [[u8]] {
+  positions.map(position => @shards.get(position) else [])
+}
+
+// Whether these are a layout and the parity for the data shards at `kept`, which are all there.
+spec fn Entry.can_narrow(
+  self,
+  kept: [Size],
+  layout: Layout,
+  checks: Parity,
+  drives: Drives,
+) -> Bool {
+  @has_data_at(kept)
+    and checks.is_of(@data_at(kept))
+    and layout.width() == kept.size
+    and every i, position in kept {
+      layout.drives[i] == @layout.drives[position] and drives.is_working(layout.drives[i])
+    }
+}
