@@ -2,9 +2,10 @@
 
 part of stripes
 
-// The bytes that a file was added with, or none if there's no such file.
+// The bytes that a file was added with, or none if there's no such file or it was removed.
 pub spec fn Archive.contents(self, file: FileId) -> [u8]? {
   found = @files.get(file) else return none
+  if found.is_removed { return none }
   padded = joined(found.shards)
   padded[..min(found.size, padded.size)]
 }
@@ -25,9 +26,14 @@ pub spec fn Archive.is_whole(self) -> Bool {
 // Whether a repair has removed a stripe in which this file had lost a piece.
 pub spec fn Archive.has_given_up(self, file: FileId) -> Bool { lacks_a_home(@files, file) }
 
+pub spec fn Archive.has_removed(self, file: FileId) -> Bool {
+  @files.get(file) is some(found) and found.is_removed
+}
+
 // Whether each piece of a file is on a working drive, or in a stripe that has lost two at most.
 pub spec fn Archive.can_read(self, file: FileId) -> Bool {
   @files.get(file) is some(found)
+    and not found.is_removed
     and every home in found.homes { is_readable(@catalog, @drives, home) }
 }
 
@@ -72,7 +78,10 @@ spec fn joined(shards: [[u8]]) -> [u8] { shards.flat_map(shard => shard) }
 // Whether each file of an earlier archive is still here, with the same contents.
 spec fn Archive.has_files_of(self, earlier: Archive) -> Bool {
   every i, was in earlier.files {
-    @files.get(i) is some(file) and file.size == was.size and file.shards == was.shards
+    @files.get(i) is some(file)
+      and file.size == was.size
+      and file.shards == was.shards
+      and file.is_removed == was.is_removed
   }
 }
 

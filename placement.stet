@@ -76,6 +76,12 @@ pub fn salvaged_layout(data_drives: [Drive], loads: Loads) -> Layout? {
   Layout(drives) catch _ { panic("the data shards were in one stripe") }
 }
 
+// Lays out a stripe of just the data shards at these positions. No shard changes its drive.
+pub fn narrowed_layout(wide: Layout, kept: [Size]) -> Layout {
+  drives = kept.map(position => wide.drives[position]) + wide.parity_drives()
+  Layout(drives) catch _ { panic("some of the data shards are kept, once each") }
+}
+
 fn spare_drive(loads: Loads, taken: [Drive]) -> Drive {
   loads.emptiest(taken) else panic("a stripe has no more shards than there are working drives")
 }

@@ -1,9 +1,9 @@
-// What carrying out a plan saved, and what it cost.
+// What carrying out a plan or removing files saved, and what it cost.
 
 import ./drives { Traffic }
 
-// Why a merge was given up. A stripe has changed if it was merged, repaired or salvaged since the
-// plan was made.
+// Why a merge was given up. A stripe has changed if it was merged, repaired, salvaged, narrowed or
+// dropped since the plan was made.
 pub type Obstacle = stripe_changed | stripe_warmed | drive_lost
 
 // A merge that was given up, with the ids of its narrow stripes.
@@ -52,6 +52,31 @@ pub Report is Shown {
         {@parity_bytes_read.with_commas()} of parity
         {@data_bytes_read.with_commas()} of data, to move {moved}
       encoding afresh would have read {@data_bytes_merged.with_commas()}
+      """
+  }
+}
+
+// What removing some files did, or would do.
+pub data Removal {
+  stripes_dropped: Int = 0,
+  stripes_narrowed: Int = 0,
+
+  // What was deleted from working drives, less what was written.
+  bytes_freed: Int = 0,
+
+  data_bytes_read: Int = 0,
+  parity_bytes_read: Int = 0,
+}
+
+pub Removal is Shown {
+  fn text(self) -> Text {
+    dropped = @stripes_dropped.with_noun("stripe", "stripes")
+    bytes_read = @data_bytes_read + @parity_bytes_read
+    """
+      dropped {dropped}, and narrowed {@stripes_narrowed.with_commas()}
+      freed {@bytes_freed.with_commas()} bytes by reading {bytes_read.with_commas()}
+        {@parity_bytes_read.with_commas()} of parity
+        {@data_bytes_read.with_commas()} of data
       """
   }
 }

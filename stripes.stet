@@ -2,7 +2,8 @@
 
 pub module
 
-part entries, merging, narrowing, salvaging, invariants, proofs/archive, proofs/narrowing
+part entries, merging, narrowing, salvaging, removing, invariants
+part proofs/archive, proofs/narrowing
 
 import ./drives { Address, Drives, Kind }
 import ./parity { Parity, Width }
@@ -18,11 +19,12 @@ pub type Plan = planner.Plan
 pub type Merge = planner.Merge
 pub type Move = planner.Move
 pub type Report = report.Report
+pub type Removal = report.Removal
 pub type Skipped = report.Skipped
 pub type Obstacle = report.Obstacle
 pub type ShardSize = Size where it >= 1
 
-// Files are numbered from 0, in the order that they were added.
+// Files are numbered from 0, in the order that they were added. A number is never reused.
 pub type FileId = Size
 
 pub type Archive {
@@ -46,16 +48,16 @@ pub type Archive {
   claim every job in @run.jobs { are_spare(job.written, @catalog, @drives.next_serial) }
   claim every job in @run.jobs { is_staged(job, @catalog, @drives) }
   claim every job in @run.jobs { predates(job, @next_stripe_id) }
-  // No call changes what a file holds, once it has been added.
-  claim every method except [write_stripe] { @has_files_of(old self) }
+  // No call changes what a file holds, from when it's added until it's removed.
+  claim every method except [write_stripe, remove, forget] { @has_files_of(old self) }
   // A file stays as popular as the caller last said, so it can't be merged by mistake.
   claim every method except [set_popularity] {
     every file in 0..old @files.size { @popularity_of(file) == (old self).popularity_of(file) }
   }
   // The report is only about the plan, so it leaves out downloads, new files and repairs.
   claim every pub method except [start, step, carry_out] { @report() == (old self).report() }
-  // Only a repair gives a file up as lost, and nothing brings it back.
-  claim every method except [repair, salvage, narrow, discard] {
+  // Only a repair gives a file up as lost, and it stays so until it's removed.
+  claim every method except [repair, salvage, narrow, discard, remove, cut_down, forget] {
     every file: FileId { @has_given_up(file) == (old self).has_given_up(file) }
   }
   // Only the loss of a drive costs a stripe a shard.
@@ -63,7 +65,13 @@ pub type Archive {
 
 // A file is cut into pieces of one shard each. `homes` says where each is, or has none for a piece
 // that a repair has given up as lost. `shards` says what each held when the file was added.
-type File { size: Size, popularity: Int, homes: List<Home?> = [], shards: Shards = proof_only([]) }
+type File {
+  size: Size,
+  popularity: Int,
+  is_removed: Bool = false,
+  homes: List<Home?> = [],
+  shards: Shards = proof_only([]),
+}
   claim @shards.size == @homes.size
 
 data Home { stripe: Int, position: Size }
@@ -78,6 +86,8 @@ pub type Error =
   | unknown_drive(Drive)
   | too_few_drives(Int)
   | lost_file(FileId)
+  | removed_file(FileId)
+  | damaged_stripes(List<Int>)
 
 Error is Shown {
   fn text(self) -> Text {
@@ -86,6 +96,8 @@ Error is Shown {
       :unknown_drive(drive) => "there's no drive {drive}"
       :too_few_drives(needed) => "the stripe needs {needed} working drives"
       :lost_file(file) => "part of file {file} is in a stripe that has lost more than two shards"
+      :removed_file(file) => "file {file} was removed"
+      :damaged_stripes(ids) => "these stripes have to be repaired first: {ids}"
     }
   }
 }
@@ -152,7 +164,7 @@ pub fn Archive.read(edit self, file: FileId) -> List<u8> fails Error {
   claim succeeds == (old self).can_read(file)
   claim never panics except [drives.Traffic.count_read]
 
-  if file >= @files.size { fail :unknown_file(file) }
+  @check_file(file)
 
   var bytes = List<u8>()
   for index, place in @files[file].homes {
@@ -178,14 +190,19 @@ pub fn Archive.read(edit self, file: FileId) -> List<u8> fails Error {
 }
 
 pub fn Archive.set_popularity(edit self, file: FileId, popularity: Int) fails Error {
-  claim succeeds == (file < @files.size)
+  claim succeeds == (file < @files.size and not @has_removed(file))
   claim if succeeds { @popularity_of(file) == popularity }
   claim every other: FileId {
     other == file or @popularity_of(other) == (old self).popularity_of(other)
   }
 
-  if file >= @files.size { fail :unknown_file(file) }
+  @check_file(file)
   @files[file].popularity = popularity
+}
+
+fn Archive.check_file(self, file: FileId) fails Error {
+  if file >= @files.size { fail :unknown_file(file) }
+  if @files[file].is_removed { fail :removed_file(file) }
 }
 
 // Destroys a drive and all that's on it.

@@ -1,7 +1,12 @@
 import random
 
-// An archive with 4-byte shards, what each of its files should hold, and which should be lost.
-type Sample { archive: Archive, files: List<List<u8>> = [], lost: Set<Int> = Set() }
+// An archive with 4-byte shards, what each of its files should hold, and which should be gone.
+type Sample {
+  archive: Archive,
+  files: List<List<u8>> = [],
+  lost: Set<Int> = Set(),
+  removed: Set<Int> = Set(),
+}
 
 fn Sample.new(drive_count: Size, width: Width, sizes: [Size]) -> Sample {
   var sample = Sample { archive: Archive(drive_count, 4) }
@@ -22,6 +27,11 @@ fn Sample.readable_without(self, lost: [Drive]) -> List<Int> {
   var archive = copy @archive, readable = List<Int>()
   for drive in lost { archive.lose_drive(drive) }
   for file, expected in @files {
+    if @removed.has(file) {
+      expect archive.read(file) fails :removed_file(_)
+      continue
+    }
+
     bytes = archive.read(file) catch :lost_file(_) { continue }
     expect bytes == expected
     readable.push(file)
@@ -31,7 +41,9 @@ fn Sample.readable_without(self, lost: [Drive]) -> List<Int> {
 }
 
 fn Sample.kept_files(self) -> List<Int> {
-  List.filled_by(@files.size, file => Int(file)).filter(file => not @lost.has(file))
+  List
+    .filled_by(@files.size, file => Int(file))
+    .filter(file => not @lost.has(file) and not @removed.has(file))
 }
 
 // Whether each file reads back after any two more losses, but for the lost ones, which never do.
@@ -515,6 +527,117 @@ test "three drives can be lost and repaired for at any step of a merge" (lost: [
     expect sample.archive.is_tidy() and sample.archive.has_true_parity()
     expect sample.survives_any_two_losses()
   }
+}
+
+// Removes files, and checks the figures against the drives.
+fn Sample.remove(edit self, files: [FileId]) -> Removal {
+  before = copy @archive
+  removal = @archive.remove(files)
+  @removed.extend(files)
+  (was, now) = (before.drives.traffic, @archive.drives.traffic)
+  expect removal.bytes_freed == before.stored_bytes() - @archive.stored_bytes()
+  expect removal.data_bytes_read == now.data_read - was.data_read
+  expect removal.parity_bytes_read == now.parity_read - was.parity_read
+  expect @archive.report() == before.report() and @archive.has_true_parity()
+  removal
+}
+
+// Returns a removal's failure, and checks that it changed nothing.
+fn Sample.failed_removal(edit self, files: [FileId]) -> Error {
+  before = copy self
+  _ = @archive.remove(files) catch failure {
+    expect @archive.stripes() == before.archive.stripes()
+    expect @archive.drives.traffic == before.archive.drives.traffic
+    expect @readable_without([]) == before.readable_without([])
+    return failure
+  }
+
+  panic("the removal should have failed")
+}
+
+fn Archive.layouts(self) -> List<(Int, List<Drive>)> {
+  @stripes().map(stripe => (stripe.id, copy stripe.layout.drives)).sorted()
+}
+
+fn one_narrowed(bytes_freed: Int, data_bytes_read: Int, parity_bytes_read: Int = 0) -> Removal {
+  Removal { stripes_narrowed: 1, bytes_freed, data_bytes_read, parity_bytes_read }
+}
+
+test "a stripe is narrowed to the files that stay, and a tie reads only their data" {
+  var sample = merged_without([])
+  expect sample.remove([1]) == one_narrowed(bytes_freed: 8, data_bytes_read: 24)
+  expect sample.archive.layouts() == [(5, [0, 1, 10, 11, 3, 8, 7, 4])]
+  expect sample.archive.read(1) fails :removed_file(1)
+  expect sample.archive.set_popularity(1, 0) fails :removed_file(1)
+  expect sample.survives_any_two_losses()
+}
+
+test "a stripe is dropped with its last file, and repeats are harmless" {
+  var sample = merged_without([])
+  expect sample.remove([2, 0, 1, 2]) == one_narrowed(bytes_freed: 24, data_bytes_read: 8)
+  expect sample.remove([3, 0]) == Removal { stripes_dropped: 1, bytes_freed: 16 }
+  expect sample.archive.stored_bytes() == 0
+  expect sample.remove([3]) == (Removal {}) and sample.remove([]) == (Removal {})
+}
+
+test "an empty file can be removed, and its number isn't reused" {
+  var sample = Sample(4, 2, [0])
+  expect sample.remove([0]) == Removal {}
+  sample.add(0, 2, 0)
+  expect sample.readable_without([]) == [1]
+}
+
+test "a stripe with a lost drive can be dropped, but not narrowed" {
+  var sample = merged_without([5])
+  expect sample.failed_removal([0]) == :damaged_stripes([4])
+  expect sample.failed_removal([1]) == :damaged_stripes([4])
+  expect sample.failed_removal([0, 9, 7]) == :unknown_file(7)
+  expect sample.readable_without([]) == [0, 1, 2, 3] and sample.archive.stored_bytes() == 36
+  expect sample.remove([0, 1, 2, 3]) == Removal { stripes_dropped: 1, bytes_freed: 36 }
+  sample.archive.repair()
+}
+
+test "a repair doesn't list a lost file that was removed" {
+  var sample = Sample(8, 2, [8, 8])
+  for drive in 0..8 { sample.archive.lose_drive(drive) }
+  expect sample.remove([0]) == Removal { stripes_dropped: 1 }
+  expect sample.failed_repair() == Unrepaired { beyond_repair: [1], lost_files: [1] }
+  expect sample.remove([1]) == (Removal {}) and sample.readable_without([]).is_empty()
+}
+
+test "a merge is given up if one of its stripes is dropped" {
+  var sample = Sample(12, 2, [8, 8, 8, 8])
+  sample.archive.start(sample.archive.plan(wide_policy))
+  expect sample.archive.step() is some(:moved(_)) and sample.archive.step() == :wrote_parity
+  expect sample.archive.stored_bytes() == 76
+  expect sample.remove([3]) == Removal { stripes_dropped: 1, bytes_freed: 16 }
+  expect sample.archive.remaining_steps()[0] == :skipped(:stripe_changed)
+  expect sample.archive.stored_bytes() == 48 and sample.archive.report().bytes_saved == 0
+}
+
+test "a merged stripe can be narrowed before its plan has deleted the old shards" {
+  var sample = Sample(12, 2, [8, 8, 8, 8])
+  sample.archive.start(sample.archive.plan(wide_policy))
+  for _ in 0..2 { _ = sample.archive.step() }
+  expect sample.archive.step() == :committed(4)
+  expect sample.remove([3])
+    is Removal { stripes_dropped: 0, stripes_narrowed: 1, bytes_freed: 8, .. }
+  expect sample.archive.stored_bytes() == 68
+  _ = sample.archive.remaining_steps()
+  expect sample.archive.stored_bytes() == 32 and sample.archive.report().bytes_saved == 24
+  expect sample.survives_any_two_losses()
+}
+
+test "a removal and its failures can be printed" {
+  removal = Removal { ..one_narrowed(9000, 1000, 2000), stripes_dropped: 3 }
+  expect "{removal}" == """
+    dropped 3 stripes, and narrowed 1
+    freed 9,000 bytes by reading 3,000
+      2,000 of parity
+      1,000 of data
+    """
+  expect "{Error.removed_file(3)}" == "file 3 was removed"
+  expect "{Error.damaged_stripes([4, 7])}" == "these stripes have to be repaired first: [4, 7]"
 }
 
 // What the report should say after a step, going by how the drives and the stripes have changed.
