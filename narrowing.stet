@@ -91,17 +91,29 @@ fn Entry.encode_afresh(self, kept: [Size], edit drives: Drives) -> Parity {
   claim result.is_of(@data_at(kept))
   claim drives.keeps_all_of(old drives) and drives.has_losses_of(old drives)
 
+  shards = @read_data(kept, edit drives)
+  parity.encode(shards.map(shard => shard.value[..])) catch _ {
+    panic("a stripe's shards are of one size")
+  }
+}
+
+fn Entry.read_data(self, positions: [Size], edit drives: Drives) -> List<Frozen<List<u8>>> {
+  proved require @is_on(drives), @has_data_at(positions)
+  proved require every position in positions { drives.is_working(@layout.drives[position]) }
+  claim result.size == positions.size
+    and every i, shard in result { shard.value == @shards[positions[i]] }
+  claim drives.keeps_all_of(old drives) and drives.has_losses_of(old drives)
+
   var shards = List<Frozen<List<u8>>>()
-  for done, position in kept {
+  for done, position in positions {
     invariant drives.keeps_all_of(old drives) and drives.has_losses_of(old drives)
-    invariant shards.size == done and every i, shard in shards { shard.value == @shards[kept[i]] }
+    invariant shards.size == done
+      and every i, shard in shards { shard.value == @shards[positions[i]] }
 
     shards.push(drives.read(@address(position)))
   }
 
-  parity.encode(shards.map(shard => shard.value[..])) catch _ {
-    panic("a stripe's shards are of one size")
-  }
+  shards
 }
 
 spec fn Entry.data_at(self, positions: [Size]) -> [[u8]] {

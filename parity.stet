@@ -138,6 +138,19 @@ pub fn Parity.trim(edit self, front: [[u8]], back: [[u8]]) fails Error {
   }
 }
 
+// Puts data shards in front of a stripe's and behind them, which is the opposite of `trim`.
+internal fn surround(front: [[u8]], take middle: Parity, back: [[u8]]) -> Parity fails Error {
+  if not back.is_empty() {
+    last = encode(back)
+    middle.append(last.width, last.p, last.q)
+  }
+
+  if front.is_empty() { return middle }
+  var whole = encode(front)
+  whole.append(middle.width, middle.p, middle.q)
+  whole
+}
+
 // In this field, adding a term again takes it away.
 fn Parity.take_off_back(edit self, back: Parity) {
   proved require back.width < @width, back.p.size == @p.size

@@ -5,6 +5,9 @@ part of stripes
 // What a removal leaves of a stripe: the positions of the data shards that stay, in order.
 data Remainder { stripe: Int, kept: List<Size> }
 
+// An unbroken run of the data shards that stay, at the positions `kept[index..index + size]`.
+data KeptRun { index: Size, size: Size }
+
 // Removes files for good. A stripe that holds nothing else is dropped, and any other that holds a
 // piece of them is narrowed. It changes nothing if it fails.
 pub fn Archive.remove(edit self, files: [FileId]) -> Removal fails Error {
@@ -77,8 +80,55 @@ fn Archive.cut_down(edit self, id: Int, kept: [Size]) {
   }
 
   layout = placement.narrowed_layout(@catalog[id].layout, kept)
-  checks = @catalog[id].encode_afresh(kept, edit @drives)
+  checks = if run_to_skip(@catalog[id].layout.width(), kept) is some(run) {
+    @catalog[id].encode_around(run, kept, edit @drives)
+  } else {
+    @catalog[id].encode_afresh(kept, edit @drives)
+  }
+
   @narrow(id, kept, layout, checks)
+}
+
+// Returns the longest run, if the parity and the data outside it are fewer shards than those kept.
+fn run_to_skip(width: Width, kept: [Size]) -> KeptRun? {
+  run = longest_run(kept)
+  if 2 + width - run.size < kept.size { run } else { none }
+}
+
+fn longest_run(kept: [Size]) -> KeptRun {
+  var longest = KeptRun { index: 0, size: 0 }, index = 0
+  for i, position in kept {
+    if i > 0 and position != kept[i - 1] + 1 { index = i }
+    size = i + 1 - index
+    if size > longest.size { longest = KeptRun { index, size } }
+  }
+
+  longest
+}
+
+// Returns the parity of the data shards at `kept` without reading those in `run`. It trims the old
+// parity down to the run's, and then puts back the other shards that stay.
+fn Entry.encode_around(self, run: KeptRun, kept: [Size], edit drives: Drives) -> Parity {
+  width = @layout.width()
+  start = kept[run.index]
+  end = start + run.size
+  front = @read_data(positions_between(0, start), edit drives)
+  back = @read_data(positions_between(end, width), edit drives)
+  p = drives.read(@address(width))
+  q = drives.read(@address(width + 1))
+  kept_front = kept[..run.index].map(position => front[position].value[..])
+  kept_back = kept[run.index + run.size..].map(position => back[position - end].value[..])
+  {
+    var middle = Parity(width, p.value, q.value)
+    middle.trim(front.map(shard => shard.value[..]), back.map(shard => shard.value[..]))
+    parity.surround(kept_front, middle, kept_back)
+  } catch _ {
+    panic("a stripe's shards are of one size, and the run isn't empty")
+  }
+}
+
+fn positions_between(start: Size, end: Size) -> List<Size> {
+  List.filled_by(end - start, i => Size(start + i))
 }
 
 // Marks files as removed, once no stripe holds a piece of them. Their numbers stay taken.

@@ -572,6 +572,48 @@ test "a stripe is narrowed to the files that stay, and a tie reads only their da
   expect sample.survives_any_two_losses()
 }
 
+test "a hot stripe is narrowed by its parity, and can then be merged" {
+  var sample = merged_without([])
+  sample.archive.set_popularity(0, 100)
+  expect sample.remove([0])
+    == one_narrowed(bytes_freed: 8, data_bytes_read: 8, parity_bytes_read: 8)
+  layout = Layout([5, 6, 10, 11, 3, 8, 7, 4])
+  expect sample.archive.stripes() == [Stripe { id: 5, layout, popularity: 0 }]
+  expect sample.archive.stored_bytes() == 32 and sample.archive.report().bytes_saved == 24
+  expect sample.archive.read(0) fails :removed_file(0)
+  expect sample.archive.set_popularity(0, 0) fails :removed_file(0)
+  expect sample.kept_files() == [1, 2, 3] and sample.survives_any_two_losses()
+
+  sample.add(8, 2, 0)
+  plan = sample.archive.plan(wide_policy)
+  expect plan.merges.flat_map(merge => merge.sources.map(source => source.id)) == [5, 6]
+  expect sample.archive.carry_out(plan).merges == 1 and sample.archive.stored_bytes() == 40
+  expect sample.kept_files() == [1, 2, 3, 4] and sample.survives_any_two_losses()
+}
+
+test "narrowing skips the longest run, and reads each other shard once" {
+  var sample = Sample(14, 8, [32])
+  sample.add(8, 2, 0)
+  sample.add(4, 1, 0)
+  _ = sample.archive.carry_out(sample.archive.plan(Policy { ..wide_policy, max_width: 11 }))
+  expect sample.archive.layouts() == [(3, [0, 1, 2, 3, 4, 5, 6, 7, 11, 12, 10, 8, 9])]
+  expect sample.remove([1])
+    == one_narrowed(bytes_freed: 8, data_bytes_read: 12, parity_bytes_read: 8)
+  expect sample.archive.layouts() == [(4, [0, 1, 2, 3, 4, 5, 6, 7, 10, 8, 9])]
+  expect sample.archive.stored_bytes() == 44 and sample.survives_any_two_losses()
+}
+
+test "what's left of a lost file can be removed" {
+  var sample = merged_without([0, 1, 5])
+  expect sample.failed_repair().lost_files == [0, 1]
+  expect sample.archive.layouts() == [(5, [6, 10, 11, 3, 8, 2, 9])]
+  expect sample.remove([0, 1])
+    == one_narrowed(bytes_freed: 4, data_bytes_read: 4, parity_bytes_read: 8)
+  expect sample.archive.layouts() == [(6, [10, 11, 3, 8, 2, 9])]
+  expect sample.archive.stored_bytes() == 24
+  expect sample.kept_files() == [2, 3] and sample.survives_any_two_losses()
+}
+
 test "a stripe is dropped with its last file, and repeats are harmless" {
   var sample = merged_without([])
   expect sample.remove([2, 0, 1, 2]) == one_narrowed(bytes_freed: 24, data_bytes_read: 8)
