@@ -8,6 +8,8 @@ data Remainder { stripe: Int, kept: List<Size> }
 // An unbroken run of the data shards that stay, at the positions `kept[index..index + size]`.
 data KeptRun { index: Size, size: Size }
 
+data ShardCounts { freed: Int, data_read: Int = 0, parity_read: Int = 0 }
+
 // Removes files for good. A stripe that holds nothing else is dropped, and any other that holds a
 // piece of them is narrowed. It changes nothing if it fails.
 pub fn Archive.remove(edit self, files: [FileId]) -> Removal fails Error {
@@ -23,6 +25,33 @@ pub fn Archive.remove(edit self, files: [FileId]) -> Removal fails Error {
     data_bytes_read: after.data_read - before.data_read,
     parity_bytes_read: after.parity_read - before.parity_read,
   }
+}
+
+// Returns what `remove` would, or fails as it would. It reads no shard, and changes nothing.
+pub fn Archive.preview_removal(self, files: [FileId]) -> Removal fails Error {
+  remainders = @plan_removal(files)
+  var removal = count_stripes(remainders)
+  for remainder in remainders {
+    shards = @catalog[remainder.stripe].forecast(remainder.kept, @drives)
+    removal.bytes_freed += shards.freed * @shard_size
+    removal.data_bytes_read += shards.data_read * @shard_size
+    removal.parity_bytes_read += shards.parity_read * @shard_size
+  }
+
+  removal
+}
+
+// What cutting a stripe down to the data shards at these positions would free and read.
+fn Entry.forecast(self, kept: [Size], drives: Drives) -> ShardCounts {
+  if kept.is_empty() {
+    return ShardCounts { freed: @layout.drives.count(drive => drives.is_working(drive)) }
+  }
+
+  // The new parity takes as much space as the old.
+  width = @layout.width()
+  freed = width - kept.size
+  run = run_to_skip(width, kept) else return ShardCounts { freed, data_read: kept.size }
+  ShardCounts { freed, data_read: width - run.size, parity_read: 2 }
 }
 
 fn count_stripes(remainders: [Remainder]) -> Removal {

@@ -529,10 +529,11 @@ test "three drives can be lost and repaired for at any step of a merge" (lost: [
   }
 }
 
-// Removes files, and checks the figures against the drives.
+// Removes files, and checks the figures against the drives and the preview.
 fn Sample.remove(edit self, files: [FileId]) -> Removal {
   before = copy @archive
   removal = @archive.remove(files)
+  expect before.preview_removal(files) == removal
   @removed.extend(files)
   (was, now) = (before.drives.traffic, @archive.drives.traffic)
   expect removal.bytes_freed == before.stored_bytes() - @archive.stored_bytes()
@@ -542,17 +543,20 @@ fn Sample.remove(edit self, files: [FileId]) -> Removal {
   removal
 }
 
-// Returns a removal's failure, and checks that it changed nothing.
+// Returns a removal's failure, and checks that it changed nothing and that the preview agrees.
 fn Sample.failed_removal(edit self, files: [FileId]) -> Error {
   before = copy self
   _ = @archive.remove(files) catch failure {
     expect @archive.stripes() == before.archive.stripes()
     expect @archive.drives.traffic == before.archive.drives.traffic
     expect @readable_without([]) == before.readable_without([])
-    return failure
+    _ = @archive.preview_removal(files) catch previewed {
+      expect previewed == failure
+      return failure
+    }
   }
 
-  panic("the removal should have failed")
+  panic("the removal and its preview should have failed")
 }
 
 fn Archive.layouts(self) -> List<(Int, List<Drive>)> {
