@@ -803,6 +803,124 @@ fn Sample.checked_repair(edit self) -> Unrepaired {
   left
 }
 
+// What a removal should do, by a search of every stripe.
+data PlainRemoval {
+  figures: Removal = Removal {},
+  damaged: List<Int> = [],
+  layouts: List<(Int, List<Drive>)> = [],
+}
+
+fn Archive.plain_removal(self, files: [FileId]) -> PlainRemoval {
+  var plain = PlainRemoval {}
+  for (id, drives) in @layouts() {
+    stays = @catalog[id].pieces.map(piece => not files.has(piece.file))
+    working = drives.count(drive => @drives.is_working(drive))
+    var left = List<Drive>()
+    for position in 0..stays.size {
+      if stays[position] { left.push(drives[position]) }
+    }
+
+    if left.size == stays.size {
+      plain.layouts.push((id, drives))
+    } else if left.is_empty() {
+      plain.figures.stripes_dropped += 1
+      plain.figures.bytes_freed += 4 * working
+    } else {
+      if working < drives.size { plain.damaged.push(id) }
+      new_id = @next_stripe_id + plain.figures.stripes_narrowed
+      plain.layouts.push((new_id, left + drives.last_items(2)))
+      plain.figures.stripes_narrowed += 1
+      plain.figures.bytes_freed += 4 * (stays.size - left.size)
+      (data_read, parity_read) = fewest_reads(stays)
+      plain.figures.data_bytes_read += 4 * data_read
+      plain.figures.parity_bytes_read += 4 * parity_read
+    }
+  }
+
+  plain
+}
+
+// The data and parity shards that narrowing should read, by trying every unbroken run.
+fn fewest_reads(stays: [Bool]) -> (Int, Int) {
+  var best: (Int, Int) = (stays.count(is_kept => is_kept), 0)
+  for start in 0..stays.size {
+    for end in start..=stays.size {
+      if stays[start..end].has(false) { break }
+      outside = stays.size - (end - start)
+      if outside + 2 < best.0 + best.1 { best = (outside, 2) }
+    }
+  }
+
+  best
+}
+
+// Tries a removal, and checks it against the plain version. It costs no other file.
+fn Sample.checked_removal(edit self, files: [FileId]) {
+  plain = @archive.plain_removal(files)
+  readable = @readable_without([])
+  if files.sorted().first_where(file => file >= @files.size) is some(unknown) {
+    expect @failed_removal(files) == :unknown_file(unknown)
+  } else if not plain.damaged.is_empty() {
+    expect @failed_removal(files) == :damaged_stripes(plain.damaged)
+  } else {
+    expect @remove(files) == plain.figures and @archive.layouts() == plain.layouts.sorted()
+    expect @readable_without([]) == readable.filter(file => not files.has(file))
+  }
+}
+
+// Files of one shard each, merged into `count` stripes of this width.
+fn merged_singles(width: Width, count: Size) -> Sample {
+  var sample = Sample(width + 2, 1, List.filled(width * count, Size(4)))
+  _ = sample.archive.carry_out(sample.archive.plan(Policy { ..policy, max_width: width }))
+  expect sample.archive.widths() == List.filled(count, Int(width))
+  sample
+}
+
+test "any of a stripe's data shards can be removed" {
+  set_time_limit(120s)
+  merged = merged_singles(10, 1)
+  for bits in 0..1 << 10 {
+    var sample = copy merged
+    sample.checked_removal(positions_between(0, 10).filter(file => ((bits >> file) & 1) == 1))
+    expect sample.archive.is_tidy()
+  }
+}
+
+test "the widest stripe is narrowed around a run, with shards to keep on both sides" {
+  var sample = merged_singles(255, 1)
+  pieces = sample.archive.catalog[255].pieces
+  files = [pieces[3].file, pieces[7].file, pieces[240].file, pieces[250].file]
+  expect sample.remove(files)
+    == one_narrowed(bytes_freed: 16, data_bytes_read: 92, parity_bytes_read: 8)
+  expect sample.readable_without([0, 256]) == sample.kept_files()
+}
+
+test "stripes are named and renumbered in the order of their ids, whatever the list's" {
+  var sample = merged_singles(2, 3)
+  files = [8, 6, 7].map(id => sample.archive.catalog[id].pieces[0].file)
+  var damaged = copy sample
+  damaged.archive.lose_drive(each(0..4))
+  expect damaged.failed_removal(files) == :damaged_stripes([6, 7, 8])
+
+  stayers = [6, 7, 8].map(id => sample.archive.catalog[id].pieces[1])
+  sample.checked_removal(files)
+  expect [9, 10, 11].map(id => sample.archive.catalog[id].pieces[0]) == stayers
+}
+
+test "a file can be removed at any step of a merge that needs its stripe" {
+  var sample = merged_singles(2, 3)
+  for _ in 0..4 { _ = sample.archive.add_drive() }
+  plan = sample.archive.plan(policy)
+  sample.archive.start(plan)
+  steps = each(0..16)
+  for _ in 0..steps { _ = sample.archive.step() }
+  sample.checked_removal([each(0..6)])
+  expect sample.survives_any_two_losses()
+  has_committed = steps >= plan.merges[0].moves().size + 2
+  expect sample.archive.remaining_steps().has(:skipped(:stripe_changed)) != has_committed
+  expect sample.archive.is_tidy() and sample.survives_any_two_losses()
+}
+
 // Takes one step of a plan, and checks the rules that are about single steps.
 fn Sample.checked_step(edit self, popularities: [Int]) {
   before = copy self
@@ -836,7 +954,12 @@ test "the rules hold when drives are lost three at a time" (seed: Int) {
   check_random_run(seed, losses_at_once: 3)
 }
 
-fn check_random_run(seed: Int, losses_at_once: Size) {
+test "the rules hold when files are removed along the way" (seed: Int) {
+  set_time_limit(120s)
+  for losses_at_once in 0..=3 { check_random_run(seed, losses_at_once, removes_files: true) }
+}
+
+fn check_random_run(seed: Int, losses_at_once: Size, removes_files: Bool = false) {
   var rng = random.new(seed), sample = Sample(6 + rng.below(6), 1, [])
   var popularities = List<Int>(), losses_since_repair = 0
   for _ in 0..6 {
@@ -848,7 +971,7 @@ fn check_random_run(seed: Int, losses_at_once: Size) {
   var plan = sample.archive.plan(policy)
   sample.archive.start(plan)
   for _ in 0..80 {
-    match rng.below(24) {
+    match rng.below(if removes_files { 26 } else { 24 }) {
       0 => {
         for _ in 0..losses_at_once {
           sample.archive.lose_drive(rng.below(sample.archive.drives.count()))
@@ -861,7 +984,11 @@ fn check_random_run(seed: Int, losses_at_once: Size) {
       3 | 4 => {
         file = rng.below(popularities.size)
         popularities[file] = rng.below(8)
-        sample.archive.set_popularity(file, popularities[file])
+        if sample.removed.has(file) {
+          expect sample.archive.set_popularity(file, popularities[file]) fails :removed_file(_)
+        } else {
+          sample.archive.set_popularity(file, popularities[file])
+        }
       }
       5 | 6 => plan = sample.checked_plan(2 + rng.below(9), popularities)
       7 | 8 | 9 => {
@@ -871,6 +998,10 @@ fn check_random_run(seed: Int, losses_at_once: Size) {
       10 => {
         sample.add(rng.below(20), 1 + rng.below(3), 0) catch :too_few_drives(_) { continue }
         popularities.push(0)
+      }
+      24 | 25 => {
+        files = List.filled_by(rng.below(4), _ => Size(rng.below(sample.files.size + 1)))
+        sample.checked_removal(files)
       }
       else => sample.checked_step(popularities)
     }

@@ -1,5 +1,6 @@
 // Merges 255 MiB into stripes of the greatest width, loses two drives and reads it all back. Then
-// it tries three lost drives and a repair. Unlike the other tests, it's run as a built program.
+// it tries three lost drives and a repair, and a removal. Unlike the other tests, it's run as a
+// built program.
 
 import random
 import stripes { Archive, Policy }
@@ -17,6 +18,7 @@ fn main() {
   if archive.read(file) != bytes { panic("the file is damaged") }
 
   salvage_widest()
+  narrow_widest()
 }
 
 // Each file has a stripe of width 5 to itself, so most outlive the wide stripe that they end up in.
@@ -41,4 +43,26 @@ fn salvage_widest() {
 
     if lost.has(file) or found != bytes { panic("a file is damaged") }
   }
+}
+
+// Each stripe loses a few of its files. Then all the rest go, with two drives lost.
+fn narrow_widest() {
+  var archive = Archive(drive_count: 260, shard_size: 65_537), rng = random.new(3)
+  files = List.filled_by(816, _ => rng.bytes(5 * 65_537))
+  ids = List.filled_by(files.size, file => archive.add(files[file], width: 5, popularity: 0))
+  _ = archive.carry_out(archive.plan(Policy { popularity_threshold: 0, max_width: 255 }))
+
+  oldest = ids[..30]
+  preview = archive.preview_removal(oldest)
+  if archive.remove(oldest) != preview { panic("the preview should be what happens") }
+  if preview.parity_bytes_read == 0 { panic("some stripe should be narrowed by its parity") }
+  if archive.stored_bytes() != (16 * 257 - 30 * 5) * 65_537 { panic("the files should be gone") }
+
+  for drive in [0, 129] { archive.lose_drive(drive) }
+  for file in ids[30..] {
+    if archive.read(file) != files[file] { panic("a file is damaged") }
+  }
+
+  if archive.remove(ids).stripes_dropped != 16 { panic("every stripe should be dropped") }
+  if archive.stored_bytes() != 0 { panic("nothing should be left") }
 }
