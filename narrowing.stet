@@ -7,7 +7,7 @@ part of stripes
 fn Archive.narrow(edit self, id: Int, kept: [Size], take layout: Layout, take checks: Parity) {
   proved require @catalog.get(id) is some(entry) and entry.can_narrow(kept, layout, checks, @drives)
   claim @adds_only_whole_stripes(old self) and not @catalog.has(id)
-  claim keeps_only(old self, self, id, kept)
+  claim keeps_only(old self, self, id, kept) and keeps_other_stripes(old @catalog, @catalog, id)
 
   narrowed = @catalog[id].narrowed_to(kept, layout, checks, edit @drives)
   proof stay_stored(@catalog, old @drives, @drives)

@@ -140,14 +140,25 @@ pub fn Parity.trim(edit self, front: [[u8]], back: [[u8]]) fails Error {
 
 // Puts data shards in front of a stripe's and behind them, which is the opposite of `trim`.
 internal fn surround(front: [[u8]], take middle: Parity, back: [[u8]]) -> Parity fails Error {
+  claim every run: List<List<u8>> {
+    if succeeds and (old middle).is_of(run) { result.is_of(front + run + back) }
+  }
+
   if not back.is_empty() {
     last = encode(back)
     middle.append(last.width, last.p, last.q)
+    proof joins(middle, old middle, last)
+  }
+
+  prove every run: List<List<u8>> {
+    if (old middle).is_of(run) { middle.is_of(run + back) }
   }
 
   if front.is_empty() { return middle }
   var whole = encode(front)
+  spec first = whole
   whole.append(middle.width, middle.p, middle.q)
+  proof joins(whole, first, middle)
   whole
 }
 

@@ -78,6 +78,8 @@ pub fn salvaged_layout(data_drives: [Drive], loads: Loads) -> Layout? {
 
 // Lays out a stripe of just the data shards at these positions. No shard changes its drive.
 pub fn narrowed_layout(wide: Layout, kept: [Size]) -> Layout {
+  claim result.drives == kept.map(position => wide.drives[position]) + wide.parity_drives()
+
   drives = kept.map(position => wide.drives[position]) + wide.parity_drives()
   Layout(drives) catch _ { panic("some of the data shards are kept, once each") }
 }

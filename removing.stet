@@ -13,9 +13,34 @@ data ShardCounts { freed: Int, data_read: Int = 0, parity_read: Int = 0 }
 // Removes files for good. A stripe that holds nothing else is dropped, and any other that holds a
 // piece of them is narrowed. It changes nothing if it fails.
 pub fn Archive.remove(edit self, files: [FileId]) -> Removal fails Error {
+  claim succeeds == (old self).can_remove(files)
+  claim if fails { identical(self, old self) }
+  claim if succeeds {
+    every file in files { @has_removed(file) }
+  }
+
+  // It costs no other file.
+  claim every file: FileId {
+    if not files.has(file) {
+      @contents(file) == (old self).contents(file)
+        and @can_read(file) == (old self).can_read(file)
+        and @has_given_up(file) == (old self).has_given_up(file)
+        and @has_removed(file) == (old self).has_removed(file)
+    }
+  }
+
   remainders = @plan_removal(files)
   before = @drives.traffic
-  for remainder in remainders { @cut_down(remainder.stripe, remainder.kept) }
+  proof removal_starts(self, files, remainders)
+  for done, remainder in remainders {
+    invariant is_partway(old self, self, files, remainders, done)
+
+    spec earlier = self
+    @cut_down(remainder.stripe, remainder.kept)
+    proof removal_goes_on(old self, earlier, self, files, remainders, done)
+  }
+
+  proof removal_ends(old self, self, files, remainders)
   @forget(files)
 
   after = @drives.traffic
@@ -29,6 +54,8 @@ pub fn Archive.remove(edit self, files: [FileId]) -> Removal fails Error {
 
 // Returns what `remove` would, or fails as it would. It reads no shard, and changes nothing.
 pub fn Archive.preview_removal(self, files: [FileId]) -> Removal fails Error {
+  claim succeeds == @can_remove(files)
+
   remainders = @plan_removal(files)
   var removal = count_stripes(remainders)
   for remainder in remainders {
@@ -62,28 +89,51 @@ fn count_stripes(remainders: [Remainder]) -> Removal {
 // Returns what would be left of each stripe that holds a piece of these files, in the order of
 // their ids. It's the only part of a removal that can fail.
 fn Archive.plan_removal(self, files: [FileId]) -> List<Remainder> fails Error {
+  claim succeeds == @can_remove(files)
+  claim if succeeds { @has_remainders(files, result) }
+
   if files.filter(file => file >= @files.size).min() is some(file) { fail :unknown_file(file) }
 
   going = Set.of(files)
-  var remainders = List<Remainder>(), damaged = List<Int>()
-  for stripe in @stripes_holding(going) {
-    entry = @catalog[stripe]
-    kept = entry.data_without(going)
-    if not kept.is_empty() and not @drives.are_working(entry.layout.drives) { damaged.push(stripe) }
-    remainders.push(Remainder { stripe, kept })
+  ids = @stripes_holding(going)
+  proof holders_are_homes(self, files, ids)
+  remainders = ids.map(stripe => Remainder { stripe, kept: @catalog[stripe].data_without(going) })
+  prove remainders.size == ids.size and every i, remainder in remainders {
+    remainder.stripe == ids[i] and @catalog[ids[i]].keeps_all_but(files, remainder.kept)
   }
 
-  if not damaged.is_empty() { fail :damaged_stripes(damaged) }
+  proof remainders_decide(self, files, ids, remainders)
+  damaged = remainders.filter(remainder => @needs_repair(remainder))
+  if not damaged.is_empty() {
+    fail :damaged_stripes(damaged.map(remainder => remainder.stripe))
+  }
+
   remainders
+}
+
+// A stripe can be dropped however many of its drives are lost, but only narrowed if none is.
+fn Archive.needs_repair(self, remainder: Remainder) -> Bool {
+  not remainder.kept.is_empty()
+    and not @drives.are_working(@catalog[remainder.stripe].layout.drives)
 }
 
 // The ids of the stripes that hold a piece of these files, once each and in ascending order.
 fn Archive.stripes_holding(self, files: Set<FileId>) -> List<Int> {
+  claim every i in 0..result.size {
+    every j in 0..i { result[j] < result[i] }
+  }
+
+  claim every id: Int {
+    result.has(id) == any file in files { has_home_in(@files, file, id) }
+  }
+
   var ids = List<Int>()
   for file in files {
-    for place in @files[file].homes {
-      if place is some(home) { ids.push(home.stripe) }
+    invariant every id: Int {
+      ids.has(id) == any done in files { not _rest.has(done) and has_home_in(@files, done, id) }
     }
+
+    ids.append(@files[file].stripe_ids())
   }
 
   ids.sort()
@@ -91,8 +141,18 @@ fn Archive.stripes_holding(self, files: Set<FileId>) -> List<Int> {
   ids
 }
 
+// The stripe of each piece that still has one.
+fn File.stripe_ids(self) -> List<Int> {
+  claim every id: Int { result.has(id) == @has_piece_in(id) }
+
+  @homes.filter_map(home => home?.stripe)
+}
+
 // The positions of the data shards that belong to none of these files, in order.
 fn Entry.data_without(self, files: Set<FileId>) -> List<Size> {
+  claim @has_data_at(result)
+  claim every position, piece in @pieces { result.has(position) == not files.has(piece.file) }
+
   var kept = List<Size>()
   for position, piece in @pieces {
     if not files.has(piece.file) { kept.push(position) }
@@ -103,8 +163,15 @@ fn Entry.data_without(self, files: Set<FileId>) -> List<Size> {
 
 // Narrows a stripe to the data shards at these positions, or drops it if there are none.
 fn Archive.cut_down(edit self, id: Int, kept: [Size]) {
+  proved require @catalog.get(id) is some(entry)
+    and entry.has_data_at(kept)
+    and (kept.is_empty() or entry.is_whole(@drives))
+  claim @adds_only_whole_stripes(old self) and keeps_only(old self, self, id, kept)
+  claim keeps_other_stripes(old @catalog, @catalog, id)
+
   if kept.is_empty() {
     @discard(id, kept)
+    proof pieces_live_in(old @files, old @catalog, id)
     return
   }
 
@@ -115,6 +182,7 @@ fn Archive.cut_down(edit self, id: Int, kept: [Size]) {
     @catalog[id].encode_afresh(kept, edit @drives)
   }
 
+  proof stay_stored(@catalog, old @drives, @drives)
   @narrow(id, kept, layout, checks)
 }
 
@@ -125,8 +193,15 @@ fn run_to_skip(width: Width, kept: [Size]) -> KeptRun? {
 }
 
 fn longest_run(kept: [Size]) -> KeptRun {
+  claim result.is_in(kept) and (result.size > 0 or kept.is_empty())
+
   var longest = KeptRun { index: 0, size: 0 }, index = 0
   for i, position in kept {
+    invariant longest.is_in(kept) and (longest.size > 0 or i == 0)
+    invariant 0 <= index <= i
+      and (index < i or i == 0)
+      and every j in index..i { kept[j] == kept[index] + j - index }
+
     if i > 0 and position != kept[i - 1] + 1 { index = i }
     size = i + 1 - index
     if size > longest.size { longest = KeptRun { index, size } }
@@ -138,6 +213,11 @@ fn longest_run(kept: [Size]) -> KeptRun {
 // Returns the parity of the data shards at `kept` without reading those in `run`. It trims the old
 // parity down to the run's, and then puts back the other shards that stay.
 fn Entry.encode_around(self, run: KeptRun, kept: [Size], edit drives: Drives) -> Parity {
+  proved require @is_on(drives), @is_whole(drives), @has_data_at(kept)
+  proved require run.is_in(kept), run.size > 0
+  claim result.is_of(@data_at(kept))
+  claim drives.keeps_all_of(old drives) and drives.has_losses_of(old drives)
+
   width = @layout.width()
   start = kept[run.index]
   end = start + run.size
@@ -147,9 +227,18 @@ fn Entry.encode_around(self, run: KeptRun, kept: [Size], edit drives: Drives) ->
   q = drives.read(@address(width + 1))
   kept_front = kept[..run.index].map(position => front[position].value[..])
   kept_back = kept[run.index + run.size..].map(position => back[position - end].value[..])
+  spec skipped = @shards[start..end]
+  prove p.value == @shards[width] and q.value == @shards[width + 1]
+  prove front.map(shard => shard.value[..]) == @shards[..start]
+  prove back.map(shard => shard.value[..]) == @shards[end..width]
+  prove kept_front == @data_at(kept[..run.index])
+  prove kept_back == @data_at(kept[run.index + run.size..])
+  proof run_splits(self, run, kept)
   {
     var middle = Parity(width, p.value, q.value)
+    prove middle.is_of(@shards[..width])
     middle.trim(front.map(shard => shard.value[..]), back.map(shard => shard.value[..]))
+    prove middle.is_of(skipped)
     parity.surround(kept_front, middle, kept_back)
   } catch _ {
     panic("a stripe's shards are of one size, and the run isn't empty")
@@ -162,7 +251,32 @@ fn positions_between(start: Size, end: Size) -> List<Size> {
 
 // Marks files as removed, once no stripe holds a piece of them. Their numbers stay taken.
 fn Archive.forget(edit self, files: [FileId]) {
-  for file in files {
+  proved require every piece: Piece {
+    if files.has(piece.file) { home_of(@files, piece) is none }
+  }
+
+  claim are_forgotten(old @files, @files, files)
+
+  for done, file in files {
+    invariant are_forgotten(old @files, @files, files[..done])
+
     @files[file] = File { size: 0, popularity: @files[file].popularity, is_removed: true }
   }
+
+  proof forgetting_houses(old @files, @files, @catalog, files)
+}
+
+// Whether each of these was a file once, and each stripe that would be narrowed is whole.
+pub spec fn Archive.can_remove(self, files: [FileId]) -> Bool {
+  (every file in files { file < @files.size }) and every _, entry in @catalog {
+    if entry.holds_any(files) { entry.can_shed(files, @drives) }
+  }
+}
+
+spec fn Entry.holds_any(self, files: [FileId]) -> Bool {
+  any piece in @pieces { files.has(piece.file) }
+}
+
+spec fn Entry.can_shed(self, files: [FileId], drives: Drives) -> Bool {
+  @is_whole(drives) or every piece in @pieces { files.has(piece.file) }
 }

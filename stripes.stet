@@ -3,7 +3,7 @@
 pub module
 
 part entries, merging, narrowing, salvaging, removing, invariants
-part proofs/archive, proofs/narrowing
+part proofs/archive, proofs/narrowing, proofs/removing
 
 import ./drives { Address, Drives, Kind }
 import ./parity { Parity, Width }
@@ -73,6 +73,7 @@ type File {
   shards: Shards = proof_only([]),
 }
   claim @shards.size == @homes.size
+  claim if @is_removed { @homes.is_empty() }
 
 data Home { stripe: Int, position: Size }
 data Piece { file: FileId, index: Size }
@@ -162,6 +163,7 @@ pub fn Archive.add(edit self, bytes: [u8], width: Width, popularity: Int) -> Fil
 pub fn Archive.read(edit self, file: FileId) -> List<u8> fails Error {
   claim if succeeds { @contents(file) == result }
   claim succeeds == (old self).can_read(file)
+  claim (fails :removed_file(_)) == @has_removed(file)
   claim never panics except [drives.Traffic.count_read]
 
   @check_file(file)
@@ -191,6 +193,7 @@ pub fn Archive.read(edit self, file: FileId) -> List<u8> fails Error {
 
 pub fn Archive.set_popularity(edit self, file: FileId, popularity: Int) fails Error {
   claim succeeds == (file < @files.size and not @has_removed(file))
+  claim (fails :removed_file(_)) == @has_removed(file)
   claim if succeeds { @popularity_of(file) == popularity }
   claim every other: FileId {
     other == file or @popularity_of(other) == (old self).popularity_of(other)
@@ -231,7 +234,7 @@ pub fn Archive.repair(edit self) fails Unrepaired {
     if (old self).has_given_up(file) { @has_given_up(file) }
   }
 
-  // It lists each file that it gives up, and none that can be read.
+  // It lists each file that it gives up, and none that can be read or was removed.
   claim every file: FileId {
     if @has_given_up(file) and not (old self).has_given_up(file) {
       fails left and left.lost_files.has(file)
@@ -239,7 +242,7 @@ pub fn Archive.repair(edit self) fails Unrepaired {
   }
 
   claim if fails left {
-    every file in left.lost_files { not @can_read(file) }
+    every file in left.lost_files { not @can_read(file) and not @has_removed(file) }
   }
 
   var left = Unrepaired {}
@@ -261,7 +264,7 @@ pub fn Archive.repair(edit self) fails Unrepaired {
       }
     }
 
-    invariant every file in left.lost_files { not @can_read(file) }
+    invariant every file in left.lost_files { not @can_read(file) and not @has_removed(file) }
 
     match @repair_stripe(id) {
       :whole => {}
@@ -344,9 +347,10 @@ fn cut(bytes: [u8], first: Size, count: Size, size: ShardSize) -> List<List<u8>>
 
 // Writes a file's next pieces as a stripe on the emptiest drives.
 fn Archive.write_stripe(edit self, file: FileId, take shards: List<List<u8>>) {
-  proved require every shard in shards { shard.size == @shard_size }
+  proved require not @has_removed(file), every shard in shards { shard.size == @shard_size }
   claim @files.size == old @files.size and every i, was in old @files {
     @files[i].size == was.size
+      and @files[i].is_removed == was.is_removed
       and @files[i].shards == if i == file { was.shards + shards } else { was.shards }
   }
 

@@ -43,6 +43,7 @@ spec fn differ_only_in_homes(before: [File], after: [File]) -> Bool {
     file.size == before[i].size
       and file.shards == before[i].shards
       and file.popularity == before[i].popularity
+      and file.is_removed == before[i].is_removed
   }
 }
 

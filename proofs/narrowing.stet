@@ -326,7 +326,9 @@ proof fn same_pieces_same_files(before: Archive, after: Archive) {
 proof fn lost_pieces_lose_files(archive: Archive, id: Int) {
   require archive.catalog.get(id) is some(entry) and entry.losses(archive.drives) > 2
   claim every file: FileId {
-    if archive.catalog[id].has_lost_piece_of(file, archive.drives) { not archive.can_read(file) }
+    if archive.catalog[id].has_lost_piece_of(file, archive.drives) {
+      not archive.can_read(file) and not archive.has_removed(file)
+    }
   }
 
   pieces_live_in(archive.files, archive.catalog, id)

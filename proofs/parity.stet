@@ -261,3 +261,19 @@ proof fn leaves_second(whole: Parity, first: Parity, second: Parity, front: [[u8
     }
   }
 }
+
+proof fn joins(whole: Parity, first: Parity, second: Parity) {
+  require is_joined(whole, first, second)
+  claim every front: List<List<u8>> {
+    every back: List<List<u8>> {
+      if first.is_of(front) and second.is_of(back) { whole.is_of(front + back) }
+    }
+  } by {
+    prove every i in 0..whole.p.size {
+      whole.p[i] == p_byte(front + back, i) and whole.q[i] == q_byte(front + back, i)
+    } by {
+      p_of_joined(front, back, i)
+      q_of_joined(front, back, i)
+    }
+  }
+}
