@@ -33,6 +33,9 @@ pub type Drives {
   claim every disk in @disks {
     every address, _ in disk.shards { address.serial < @next_serial }
   }
+  claim every disk in @disks {
+    if disk.is_lost { disk.shards.is_empty() }
+  }
 
 pub fn Drives.new(count: Size) -> Drives { Drives { disks: List.filled(count, Disk {}) } }
 
@@ -100,6 +103,8 @@ pub fn Drives.write(edit self, drive: Drive, kind: Kind, take bytes: List<u8>) -
 pub fn Drives.delete(edit self, address: Address) {
   claim @has_losses_of(old self)
   claim every other: Address { other == address or @keeps_as_in(old self, other) }
+  claim @traffic.freed - old @traffic.freed
+    == if @is_working(address.drive) { (old self).stored(address)?.size else 0 } else { 0 }
 
   bytes = @disks[address.drive].shards.swap_remove(address) else return
   @traffic.freed += bytes.size

@@ -8,9 +8,14 @@ fn Archive.narrow(edit self, id: Int, kept: [Size], take layout: Layout, take ch
   proved require @catalog.get(id) is some(entry) and entry.can_narrow(kept, layout, checks, @drives)
   claim @adds_only_whole_stripes(old self) and not @catalog.has(id)
   claim keeps_only(old self, self, id, kept) and keeps_other_stripes(old @catalog, @catalog, id)
+  claim work_between(old @drives, @drives) == Work {
+    freed: ((old @catalog)[id].shed_count(kept, old @drives, (old @catalog)[id].serials.size) - 2)
+      * @shard_size,
+  }
 
   narrowed = @catalog[id].narrowed_to(kept, layout, checks, edit @drives)
   proof stay_stored(@catalog, old @drives, @drives)
+  proof sheds_the_same(@catalog[id], kept, old @drives, @drives, @catalog[id].serials.size)
   @discard(id, kept)
   stripe = @new_stripe_id()
   spec between = self
@@ -33,6 +38,10 @@ fn Archive.discard(edit self, id: Int, kept: [Size]) {
   claim are_unhoused(old @files, @files, (old @catalog)[id].pieces)
   claim deletes_no_others((old @catalog)[id], kept, old @drives, @drives)
   claim @drives.has_losses_of(old @drives) and @drives.next_serial == old @drives.next_serial
+  claim work_between(old @drives, @drives) == Work {
+    freed: (old @catalog)[id].shed_count(kept, old @drives, (old @catalog)[id].serials.size)
+      * @shard_size,
+  }
 
   entry = @catalog.swap_remove(id) else panic("the stripe is in the catalog")
   unhouse(edit @files, entry.pieces)
@@ -49,11 +58,20 @@ fn unhouse(edit files: List<File>, pieces: [Piece]) {
 }
 
 fn Entry.delete_all_but(self, kept: [Size], edit drives: Drives) {
+  proved require @is_on(drives)
   claim deletes_no_others(self, kept, old drives, drives)
+  claim work_between(old drives, drives)
+    == Work { freed: @shed_count(kept, old drives, @serials.size) * @shard_size() }
   claim drives.has_losses_of(old drives) and drives.next_serial == old drives.next_serial
 
   for position in 0..@serials.size {
-    invariant deletes_no_others(self, kept, old drives, drives)
+    invariant deletes_no_others(self, kept, old drives, drives) and drives.has_losses_of(old drives)
+    invariant every later in position..@serials.size {
+      drives.keeps(@address(later), @shards[later])
+    }
+
+    invariant work_between(old drives, drives)
+      == Work { freed: @shed_count(kept, old drives, position) * @shard_size() }
 
     if not kept.has(position) { drives.delete(@address(position)) }
   }
@@ -74,6 +92,7 @@ fn Entry.narrowed_to(
   claim result.is_on(drives) and result.is_whole(drives)
   claim drives.keeps_all_of(old drives) and drives.has_losses_of(old drives)
   claim drives.next_serial == old drives.next_serial + 2
+  claim work_between(old drives, drives) == Work { freed: -2 * @shard_size() }
 
   proof parity.completes_stripe(checks, data_shards)
   proof parity.makes_stripe(data_shards, checks.p.size)
@@ -89,6 +108,7 @@ fn Entry.encode_afresh(self, kept: [Size], edit drives: Drives) -> Parity {
   proved require @is_on(drives), @has_data_at(kept)
   proved require every position in kept { drives.is_working(@layout.drives[position]) }
   claim result.is_of(@data_at(kept))
+  claim work_between(old drives, drives) == Work { data_read: kept.size * @shard_size() }
   claim drives.keeps_all_of(old drives) and drives.has_losses_of(old drives)
 
   shards = @read_data(kept, edit drives)
@@ -102,11 +122,13 @@ fn Entry.read_data(self, positions: [Size], edit drives: Drives) -> List<Frozen<
   proved require every position in positions { drives.is_working(@layout.drives[position]) }
   claim result.size == positions.size
     and every i, shard in result { shard.value == @shards[positions[i]] }
+  claim work_between(old drives, drives) == Work { data_read: positions.size * @shard_size() }
   claim drives.keeps_all_of(old drives) and drives.has_losses_of(old drives)
 
   var shards = List<Frozen<List<u8>>>()
   for done, position in positions {
     invariant drives.keeps_all_of(old drives) and drives.has_losses_of(old drives)
+    invariant work_between(old drives, drives) == Work { data_read: done * @shard_size() }
     invariant shards.size == done
       and every i, shard in shards { shard.value == @shards[positions[i]] }
 

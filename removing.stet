@@ -29,14 +29,30 @@ pub fn Archive.remove(edit self, files: [FileId]) -> Removal fails Error {
     }
   }
 
+  // Its figures are what happened on the drives, and what a preview says.
+  claim if succeeds {
+    result.bytes_freed == (old @drives).bytes_held() - @drives.bytes_held()
+      and result.data_bytes_read == @drives.traffic.data_read - old @drives.traffic.data_read
+      and result.parity_bytes_read == @drives.traffic.parity_read - old @drives.traffic.parity_read
+  }
+
+  claim if succeeds { result == (old self).preview_removal(files) }
+  claim if fails failure {
+    (old self).preview_removal(files) fails previewed and previewed == failure
+  }
+
   remainders = @plan_removal(files)
   before = @drives.traffic
   proof removal_starts(self, files, remainders)
   for done, remainder in remainders {
     invariant is_partway(old self, self, files, remainders, done)
+    invariant work_between(old @drives, @drives).freed
+      == (old @drives).bytes_held() - @drives.bytes_held()
+    invariant work_between(old @drives, @drives) == (old self).total_work(remainders[..done])
 
     spec earlier = self
     @cut_down(remainder.stripe, remainder.kept)
+    proof same_forecast(old self, earlier, remainder)
     proof removal_goes_on(old self, earlier, self, files, remainders, done)
   }
 
@@ -55,10 +71,20 @@ pub fn Archive.remove(edit self, files: [FileId]) -> Removal fails Error {
 // Returns what `remove` would, or fails as it would. It reads no shard, and changes nothing.
 pub fn Archive.preview_removal(self, files: [FileId]) -> Removal fails Error {
   claim succeeds == @can_remove(files)
+  claim if fails failure { @plan_removal(files) fails planned and planned == failure }
+  claim if succeeds {
+    remainders = @plan_removal(files)
+    counted = count_stripes(remainders)
+    work_of(result) == @total_work(remainders)
+      and result.stripes_dropped == counted.stripes_dropped
+      and result.stripes_narrowed == counted.stripes_narrowed
+  }
 
   remainders = @plan_removal(files)
   var removal = count_stripes(remainders)
-  for remainder in remainders {
+  for done, remainder in remainders {
+    invariant work_of(removal) == @total_work(remainders[..done])
+
     shards = @catalog[remainder.stripe].forecast(remainder.kept, @drives)
     removal.bytes_freed += shards.freed * @shard_size
     removal.data_bytes_read += shards.data_read * @shard_size
@@ -70,6 +96,8 @@ pub fn Archive.preview_removal(self, files: [FileId]) -> Removal fails Error {
 
 // What cutting a stripe down to the data shards at these positions would free and read.
 fn Entry.forecast(self, kept: [Size], drives: Drives) -> ShardCounts {
+  claim never panics
+
   if kept.is_empty() {
     return ShardCounts { freed: @layout.drives.count(drive => drives.is_working(drive)) }
   }
@@ -168,8 +196,10 @@ fn Archive.cut_down(edit self, id: Int, kept: [Size]) {
     and (kept.is_empty() or entry.is_whole(@drives))
   claim @adds_only_whole_stripes(old self) and keeps_only(old self, self, id, kept)
   claim keeps_other_stripes(old @catalog, @catalog, id)
+  claim work_between(old @drives, @drives) == (old self).work_for(Remainder { stripe: id, kept })
 
   if kept.is_empty() {
+    proof sheds_all(@catalog[id], kept, @drives, @catalog[id].serials.size)
     @discard(id, kept)
     proof pieces_live_in(old @files, old @catalog, id)
     return
@@ -183,6 +213,7 @@ fn Archive.cut_down(edit self, id: Int, kept: [Size]) {
   }
 
   proof stay_stored(@catalog, old @drives, @drives)
+  proof sheds_the_rest(@catalog[id], kept, @drives, @catalog[id].serials.size, kept.size)
   @narrow(id, kept, layout, checks)
 }
 
@@ -216,6 +247,8 @@ fn Entry.encode_around(self, run: KeptRun, kept: [Size], edit drives: Drives) ->
   proved require @is_on(drives), @is_whole(drives), @has_data_at(kept)
   proved require run.is_in(kept), run.size > 0
   claim result.is_of(@data_at(kept))
+  claim work_between(old drives, drives)
+    == Work { data_read: (@pieces.size - run.size) * @shard_size(), parity_read: 2 * @shard_size() }
   claim drives.keeps_all_of(old drives) and drives.has_losses_of(old drives)
 
   width = @layout.width()

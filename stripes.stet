@@ -62,6 +62,10 @@ pub type Archive {
   }
   // Only the loss of a drive costs a stripe a shard.
   claim every method except [lose_drive] { @misses_no_more_than(old self) }
+  // The drives' counters account for all the space that a call takes or frees.
+  claim every method except [lose_drive] {
+    work_between(old @drives, @drives).freed == (old @drives).bytes_held() - @drives.bytes_held()
+  }
 
 // A file is cut into pieces of one shard each. `homes` says where each is, or has none for a piece
 // that a repair has given up as lost. `shards` says what each held when the file was added.

@@ -231,3 +231,89 @@ proof fn run_splits(entry: Entry, run: KeptRun, kept: [Size]) {
 
   prove kept[run.index + run.size - 1] == end - 1
 }
+
+// Bytes freed, less those written, and bytes read.
+spec data Work { freed: Int = 0, data_read: Int = 0, parity_read: Int = 0 }
+
+spec fn work_between(earlier: Drives, drives: Drives) -> Work {
+  (before, after) = (earlier.traffic, drives.traffic)
+  Work {
+    freed: (after.freed - before.freed) - (after.written - before.written),
+    data_read: after.data_read - before.data_read,
+    parity_read: after.parity_read - before.parity_read,
+  }
+}
+
+spec fn work_of(removal: Removal) -> Work {
+  Work {
+    freed: removal.bytes_freed,
+    data_read: removal.data_bytes_read,
+    parity_read: removal.parity_bytes_read,
+  }
+}
+
+// What's forecast for cutting a stripe down to its remainder.
+spec fn Archive.work_for(self, remainder: Remainder) -> Work {
+  entry = @catalog.get(remainder.stripe) else return Work {}
+  shards = entry.forecast(remainder.kept, @drives)
+  Work {
+    freed: shards.freed * @shard_size,
+    data_read: shards.data_read * @shard_size,
+    parity_read: shards.parity_read * @shard_size,
+  }
+}
+
+spec fn Archive.total_work(self, remainders: [Remainder]) -> Work {
+  last = remainders.last() else return Work {}
+  earlier = @total_work(remainders[..remainders.size - 1])
+  work = @work_for(last)
+  Work {
+    freed: earlier.freed + work.freed,
+    data_read: earlier.data_read + work.data_read,
+    parity_read: earlier.parity_read + work.parity_read,
+  }
+}
+
+proof fn same_forecast(start: Archive, now: Archive, remainder: Remainder) {
+  require now.drives.has_losses_of(start.drives), now.shard_size == start.shard_size
+  require identical(now.catalog.get(remainder.stripe), start.catalog.get(remainder.stripe))
+  claim now.work_for(remainder) == start.work_for(remainder)
+}
+
+spec fn Entry.shard_size(self) -> Int { @shards[0].size }
+
+// How many of a stripe's shards before `end` are on working drives, and aren't kept.
+spec fn Entry.shed_count(self, kept: [Size], drives: Drives, end: Int) -> Int {
+  drive = @layout.drives.get(end - 1) else return 0
+  @shed_count(kept, drives, end - 1) + Int(drives.is_working(drive) and not kept.has(end - 1))
+}
+
+proof fn sheds_the_same(entry: Entry, kept: [Size], earlier: Drives, drives: Drives, end: Size) {
+  require drives.has_losses_of(earlier)
+  claim entry.shed_count(kept, drives, end) == entry.shed_count(kept, earlier, end)
+
+  if end > 0 { sheds_the_same(entry, kept, earlier, drives, end - 1) }
+}
+
+proof fn sheds_all(entry: Entry, kept: [Size], drives: Drives, end: Size) {
+  require kept.is_empty(), end <= entry.serials.size
+  claim entry.shed_count(kept, drives, end)
+    == entry.layout.drives[..end].count(drive => drives.is_working(drive))
+
+  if end > 0 { sheds_all(entry, kept, drives, end - 1) }
+}
+
+// `below` is how many of the kept positions come before `end`.
+proof fn sheds_the_rest(entry: Entry, kept: [Size], drives: Drives, end: Size, below: Size) {
+  require entry.is_whole(drives), entry.has_data_at(kept), end <= entry.serials.size
+  require below <= kept.size, every i, position in kept { (position < end) == (i < below) }
+  claim entry.shed_count(kept, drives, end) == end - below
+
+  if end > 0 {
+    is_kept = below > 0 and kept[below - 1] == end - 1
+    prove kept.has(end - 1) == is_kept
+    sheds_the_rest(entry, kept, drives, end - 1, below - Int(is_kept))
+  } else if below > 0 {
+    prove kept[0] < end
+  }
+}
