@@ -91,6 +91,9 @@ pub fn Drives.read(edit self, address: Address) -> Frozen<List<u8>> {
 pub fn Drives.write(edit self, drive: Drive, kind: Kind, take bytes: List<u8>) -> Address {
   require @is_working(drive)
   claim @keeps(result, bytes) and @keeps_all_of(old self) and @has_losses_of(old self)
+  claim every other: Address {
+    @holds(other) == (other == result or (old self).holds(other))
+  }
 
   address = Address { drive, kind, serial: @next_serial }
   @next_serial += 1
@@ -103,6 +106,10 @@ pub fn Drives.write(edit self, drive: Drive, kind: Kind, take bytes: List<u8>) -
 pub fn Drives.delete(edit self, address: Address) {
   claim @has_losses_of(old self)
   claim every other: Address { other == address or @keeps_as_in(old self, other) }
+  claim every other: Address {
+    @holds(other) == (other != address and (old self).holds(other))
+  }
+
   claim @traffic.freed - old @traffic.freed
     == if @is_working(address.drive) { (old self).stored(address)?.size else 0 } else { 0 }
 
@@ -118,6 +125,8 @@ pub spec fn Drives.stored(self, address: Address) -> [u8]? {
   disk = @disks.get(address.drive) else return none
   if disk.shards.get(address) is some(bytes) { bytes.value } else { none }
 }
+
+pub spec fn Drives.holds(self, address: Address) -> Bool { @stored(address) is not none }
 
 // Whether these bytes are at this address, unless its drive is lost. No later write will go there.
 pub spec fn Drives.keeps(self, address: Address, bytes: [u8]) -> Bool {

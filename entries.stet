@@ -24,6 +24,7 @@ fn Entry.write(
     and drives.has_losses_of(old drives)
   claim every drive in layout.drives { drives.is_working(drive) }
   claim are_renewed([], result.serials, old drives.next_serial, drives.next_serial)
+  claim result.has_all_written(old drives, drives)
 
   checks = parity.encode(shards.map(shard => shard[..])) catch _ { panic("the shards are padded") }
   proof parity.completes_stripe(checks, shards)
@@ -36,6 +37,14 @@ fn Entry.write(
     invariant serials.size == position and drives.keeps_all_of(old drives)
     invariant every i, serial in serials {
       drives.keeps(Address { drive: layout.drives[i], kind: kind_at(layout, i), serial }, whole[i])
+    }
+
+    invariant every address: Address {
+      if drives.holds(address) and not (old drives).holds(address) {
+        any i, serial in serials {
+          address == Address { drive: layout.drives[i], kind: kind_at(layout, i), serial }
+        }
+      }
     }
 
     serials.push(drives.write(layout.drives[position], kind_at(layout, position), shard).serial)
@@ -150,6 +159,8 @@ fn Entry.files_on_lost_drives(self, drives: Drives) -> List<FileId> {
 // Writes rebuilt shards to spare drives, and returns false if those run out.
 fn Entry.restore(edit self, take shards: Map<Size, List<u8>>, edit drives: Drives) -> Bool {
   proved require @is_on(drives), @has_shards(shards)
+  proved require every position, _ in shards { not drives.is_working(@layout.drives[position]) }
+  claim @has_all_written(old drives, drives) and @has_survivors_of(old self, old drives)
   claim @pieces == old @pieces and @shards == old @shards
   claim are_renewed(old @serials, @serials, old drives.next_serial, drives.next_serial)
   claim @is_on(drives) and drives.keeps_all_of(old drives) and drives.has_losses_of(old drives)
@@ -162,6 +173,13 @@ fn Entry.restore(edit self, take shards: Map<Size, List<u8>>, edit drives: Drive
     // The stripe is sound after each shard, so running out of spare drives does no harm.
     invariant @is_on(drives) and @has_shards(shards) and drives.keeps_all_of(old drives)
     invariant @layout.drives.size == (old @layout).drives.size and drives.has_losses_of(old drives)
+    invariant @has_survivors_of(old self, old drives)
+    invariant every address: Address {
+      if drives.holds(address) and not (old drives).holds(address) {
+        any i in 0..position { @address(i) == address }
+      }
+    }
+
     invariant every i in position..@serials.size { shards.has(i) == (old shards).has(i) }
     invariant every i, drive in @layout.drives {
       drives.is_working(drive)

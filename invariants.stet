@@ -37,6 +37,11 @@ pub spec fn Archive.can_read(self, file: FileId) -> Bool {
     and every home in found.homes { is_readable(@catalog, @drives, home) }
 }
 
+// Whether each shard on the drives is a stripe's, or is one that a plan has yet to use or delete.
+pub spec fn Archive.has_no_strays(self) -> Bool {
+  every address: Address { not @is_stray(address) }
+}
+
 // While no more than two drives are missing, every file can be read that wasn't already lost.
 pub proof fn survives_two_losses(archive: Archive, file: FileId, first: Drive, second: Drive) {
   require archive.contents(file) is not none, not archive.has_given_up(file)
@@ -54,6 +59,47 @@ pub proof fn survives_two_losses(archive: Archive, file: FileId, first: Drive, s
       loses_two_at_most(archive.drives, archive.catalog[found.stripe].layout.drives, first, second)
     }
   }
+}
+
+// Once no plan is under way, each shard on the drives is in a stripe with no piece of a removed
+// file.
+pub proof fn leaves_nothing_of_removed_files(archive: Archive) {
+  require archive.has_no_strays(), archive.run.jobs.is_empty(), archive.run.garbage.is_empty()
+  claim every address: Address {
+    if archive.drives.holds(address) {
+      any _, entry in archive.catalog {
+        entry.has_address(address)
+          and every piece in entry.pieces { not archive.has_removed(piece.file) }
+      }
+    }
+  }
+
+  prove every id, entry in archive.catalog {
+    every piece in entry.pieces { not archive.has_removed(piece.file) }
+  } by {
+    pieces_live_in(archive.files, archive.catalog, id)
+  }
+}
+
+spec fn Archive.is_stray(self, address: Address) -> Bool {
+  @drives.holds(address)
+    and not is_used(@catalog, address)
+    and not @run.garbage.has(address)
+    and not (@run.jobs.first() is some(job) and job.written.has(address))
+}
+
+spec fn Archive.adds_no_stray_to(self, earlier: Archive) -> Bool {
+  every address: Address {
+    if @is_stray(address) { earlier.is_stray(address) }
+  }
+}
+
+spec fn is_used(catalog: Catalog, address: Address) -> Bool {
+  any home: Home { address_at(catalog, home) == address }
+}
+
+spec fn Entry.has_address(self, address: Address) -> Bool {
+  any position in 0..@serials.size { @address(position) == address }
 }
 
 spec fn lacks_a_home(files: [File], file: FileId) -> Bool {

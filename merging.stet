@@ -139,6 +139,11 @@ fn Archive.obstacle(self, merge: Merge) -> Obstacle? {
 fn Archive.write_next(edit self, edit job: Job) -> Step {
   proved require @is_ready(job.merge), @is_under_way(job), job.written.size <= job.moves.size
   claim @is_under_way(job) and @drives.has_losses_of(old @drives)
+  claim every address in old job.written { job.written.has(address) }
+  claim every address: Address {
+    if @drives.holds(address) { (old @drives).holds(address) or job.written.has(address) }
+  }
+
   claim result is :moved(_)
     or (result is :wrote_parity and @drives.traffic.data_read == old @drives.traffic.data_read)
 
@@ -204,6 +209,7 @@ fn Archive.commit(edit self, job: Job) -> Int {
   proved require @is_ready(job.merge), @is_under_way(job), job.written.size == job.moves.size + 2
   claim @adds_only_whole_stripes(old self)
   claim is_swapped(old @catalog, @catalog, job.merge.sources, result)
+  claim every address in job.written { is_used(@catalog, address) }
 
   spec homes = origins(job.merge.sources)
   spec whole = parity.stripe_of(shards_at(@catalog, homes))
@@ -226,6 +232,7 @@ fn Archive.commit(edit self, job: Job) -> Int {
     homes,
   )
   proof assembles(@catalog[stripe], old @catalog, job, addresses)
+  proof merging_uses(old @catalog, @catalog, job, stripe, @run.garbage)
   proof merging_stores(old @catalog, @catalog, job, stripe, @drives)
   proof merging_separates(old @catalog, @catalog, job, stripe, @drives.next_serial)
 
@@ -290,8 +297,13 @@ fn remove_sources(
     (old garbage).has(address) or is_parity_of(sources, old catalog, address)
   }
 
+  claim every address in old garbage { garbage.has(address) }
+  claim has_parity_of(sources, old catalog, garbage)
+
   var pieces = List<Piece>()
   for done, source in sources {
+    invariant every address in old garbage { garbage.has(address) }
+    invariant has_parity_of(sources[..done], old catalog, garbage)
     invariant pieces.size == origins(sources[..done]).size
     invariant every i, home in origins(sources[..done]) { piece_at(old catalog, home) == pieces[i] }
     invariant every id: Int {

@@ -28,6 +28,7 @@ fn Archive.narrow(edit self, id: Int, kept: [Size], take layout: Layout, take ch
   proof narrowing_houses(between.files, @files, between.catalog, @catalog, stripe)
   proof narrowing_separates(old @catalog, between.catalog, @catalog, id, stripe, kept, first)
   proof writing_stores(between.catalog, @catalog, stripe, @drives, @drives)
+  proof narrowing_uses(old @catalog, between.catalog, @catalog, id, stripe, kept, first)
   proof survivors_move(old self, between.files, self, id, stripe, kept, first)
 }
 
@@ -37,6 +38,8 @@ fn Archive.discard(edit self, id: Int, kept: [Size]) {
   claim is_discarded(old @catalog, @catalog, id)
   claim are_unhoused(old @files, @files, (old @catalog)[id].pieces)
   claim deletes_no_others((old @catalog)[id], kept, old @drives, @drives)
+  claim deletes_the_rest((old @catalog)[id], kept, old @drives, @drives)
+  claim if kept.is_empty() { @adds_no_stray_to(old self) }
   claim @drives.has_losses_of(old @drives) and @drives.next_serial == old @drives.next_serial
   claim work_between(old @drives, @drives) == Work {
     freed: (old @catalog)[id].shed_count(kept, old @drives, (old @catalog)[id].serials.size)
@@ -46,6 +49,7 @@ fn Archive.discard(edit self, id: Int, kept: [Size]) {
   entry = @catalog.swap_remove(id) else panic("the stripe is in the catalog")
   unhouse(edit @files, entry.pieces)
   entry.delete_all_but(kept, edit @drives)
+  proof discarding_uses(old @catalog, @catalog, id)
   proof discarding_houses(old @files, @files, old @catalog, @catalog, id)
   proof discarding_separates(old @catalog, @catalog, id, @drives.next_serial)
   proof discarding_stores(old @catalog, @catalog, id, kept, old @drives, @drives)
@@ -60,12 +64,18 @@ fn unhouse(edit files: List<File>, pieces: [Piece]) {
 fn Entry.delete_all_but(self, kept: [Size], edit drives: Drives) {
   proved require @is_on(drives)
   claim deletes_no_others(self, kept, old drives, drives)
+  claim deletes_the_rest(self, kept, old drives, drives)
   claim work_between(old drives, drives)
     == Work { freed: @shed_count(kept, old drives, @serials.size) * @shard_size() }
   claim drives.has_losses_of(old drives) and drives.next_serial == old drives.next_serial
 
   for position in 0..@serials.size {
     invariant deletes_no_others(self, kept, old drives, drives) and drives.has_losses_of(old drives)
+    invariant every address: Address {
+      if drives.holds(address) { (old drives).holds(address) }
+    }
+
+    invariant every done in 0..position { kept.has(done) or not drives.holds(@address(done)) }
     invariant every later in position..@serials.size {
       drives.keeps(@address(later), @shards[later])
     }
@@ -92,6 +102,7 @@ fn Entry.narrowed_to(
   claim result.is_on(drives) and result.is_whole(drives)
   claim drives.keeps_all_of(old drives) and drives.has_losses_of(old drives)
   claim drives.next_serial == old drives.next_serial + 2
+  claim result.has_all_written(old drives, drives)
   claim work_between(old drives, drives) == Work { freed: -2 * @shard_size() }
 
   proof parity.completes_stripe(checks, data_shards)

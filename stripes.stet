@@ -3,7 +3,7 @@
 pub module
 
 part entries, merging, narrowing, salvaging, removing, invariants
-part proofs/archive, proofs/narrowing, proofs/removing
+part proofs/archive, proofs/narrowing, proofs/removing, proofs/strays
 
 import ./drives { Address, Drives, Kind }
 import ./parity { Parity, Width }
@@ -62,6 +62,8 @@ pub type Archive {
   }
   // Only the loss of a drive costs a stripe a shard.
   claim every method except [lose_drive] { @misses_no_more_than(old self) }
+  // No call leaves a shard behind that no stripe uses, unless a plan has yet to use or delete it.
+  claim every method except [discard, write_next] { @adds_no_stray_to(old self) }
   // The drives' counters account for all the space that a call takes or frees.
   claim every method except [lose_drive] {
     work_between(old @drives, @drives).freed == (old @drives).bytes_held() - @drives.bytes_held()
@@ -133,6 +135,7 @@ Unrepaired is Shown {
 
 pub fn Archive.new(drive_count: Size, shard_size: ShardSize) -> Archive {
   claim result.is_whole() and every file: FileId { not result.has_given_up(file) }
+  claim result.has_no_strays()
 
   Archive { shard_size, drives: Drives(drive_count) }
 }
@@ -310,6 +313,7 @@ fn Archive.repair_stripe(edit self, id: Int) -> Repair {
   is_whole = @catalog[id].restore(shards, edit @drives)
   proof writing_separates(old @catalog, @catalog, id, old @drives.next_serial, @drives.next_serial)
   proof writing_stores(old @catalog, @catalog, id, old @drives, @drives)
+  proof writing_uses(old @catalog, @catalog, id, old @drives, @drives)
   proof repairing_houses(@files, old @catalog, @catalog, id)
   if is_whole { :whole } else { :short_of_drives }
 }
@@ -368,6 +372,7 @@ fn Archive.write_stripe(edit self, file: FileId, take shards: List<List<u8>>) {
   @files[file].homes.append(homes)
   @files[file].shards = proof_only(@files[file].shards + added)
   proof writing_stores(old @catalog, @catalog, stripe, old @drives, @drives)
+  proof writing_uses(old @catalog, @catalog, stripe, old @drives, @drives)
   proof adding_houses(old @files, @files, old @catalog, @catalog, file, stripe)
   proof writing_separates(
     old @catalog,
