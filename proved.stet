@@ -74,6 +74,22 @@ pub fn read_after_repair(
   read_after_losses(archive, file, lost, steps)
 }
 
+// After a removal, any other file reads back when any two drives are lost.
+pub fn read_after_removal(
+  take archive: Archive,
+  removed: [FileId],
+  file: FileId,
+  lost: [Drive; 2],
+  steps: [Size; 2],
+) -> List<u8>? fails stripes.Error {
+  proved require archive.is_whole(), archive.can_read(file), not removed.has(file)
+  claim succeeds == archive.can_remove(removed)
+  claim if succeeds { result is some(bytes) and archive.contents(file) == bytes }
+
+  _ = archive.remove(removed)
+  read_after_losses(archive, file, lost, steps)
+}
+
 fn lose_and_go_on(edit archive: Archive, lost: Drive, steps: Size) {
   claim every file: FileId {
     if (old archive).contents(file) is some(bytes) { archive.contents(file) == bytes }
