@@ -302,7 +302,6 @@ fn remove_sources(
 
   var pieces = List<Piece>()
   for done, source in sources {
-    invariant every address in old garbage { garbage.has(address) }
     invariant has_parity_of(sources[..done], old catalog, garbage)
     invariant pieces.size == origins(sources[..done]).size
     invariant every i, home in origins(sources[..done]) { piece_at(old catalog, home) == pieces[i] }

@@ -138,7 +138,6 @@ fn Entry.read_data(self, positions: [Size], edit drives: Drives) -> List<Frozen<
 
   var shards = List<Frozen<List<u8>>>()
   for done, position in positions {
-    invariant drives.keeps_all_of(old drives) and drives.has_losses_of(old drives)
     invariant work_between(old drives, drives) == Work { data_read: done * @shard_size() }
     invariant shards.size == done
       and every i, shard in shards { shard.value == @shards[positions[i]] }

@@ -150,10 +150,6 @@ internal fn surround(front: [[u8]], take middle: Parity, back: [[u8]]) -> Parity
     proof joins(middle, old middle, last)
   }
 
-  prove every run: List<List<u8>> {
-    if (old middle).is_of(run) { middle.is_of(run + back) }
-  }
-
   if front.is_empty() { return middle }
   var whole = encode(front)
   spec first = whole
@@ -183,9 +179,11 @@ fn Parity.take_off_front(edit self, front: Parity) {
   @width -= front.width
   kernels.add(edit @p, front.p)
   kernels.add(edit @q, front.q)
-  var divided = List.filled(@q.size, u8(0))
+
+  // No power of two is 0, so each has an inverse.
   proof field.powers_differ(front.width, 0)
   factor = field.inverse(field.power_of_two(front.width))
+  var divided = List.filled(@q.size, u8(0))
   kernels.add_scaled(edit divided, factor, @q)
   prove every x: u8 { doubled(multiply(factor, x), front.width) == x } by {
     field.doubling_undoes_division(x, front.width)

@@ -33,7 +33,6 @@ pub fn trimmed_equals_direct(front: [[u8]], run: [[u8]], back: [[u8]]) -> Bool {
 
   var trimmed = parity.encode(front + run + back)
   trimmed.trim(front, back)
-  prove trimmed.is_of(run)
   trimmed == parity.encode(run)
 }
 

@@ -43,11 +43,8 @@ pub fn Archive.remove(edit self, files: [FileId]) -> Removal fails Error {
 
   remainders = @plan_removal(files)
   before = @drives.traffic
-  proof removal_starts(self, files, remainders)
   for done, remainder in remainders {
     invariant is_partway(old self, self, files, remainders, done)
-    invariant work_between(old @drives, @drives).freed
-      == (old @drives).bytes_held() - @drives.bytes_held()
     invariant work_between(old @drives, @drives) == (old self).total_work(remainders[..done])
 
     spec earlier = self
@@ -126,9 +123,6 @@ fn Archive.plan_removal(self, files: [FileId]) -> List<Remainder> fails Error {
   ids = @stripes_holding(going)
   proof holders_are_homes(self, files, ids)
   remainders = ids.map(stripe => Remainder { stripe, kept: @catalog[stripe].data_without(going) })
-  prove remainders.size == ids.size and every i, remainder in remainders {
-    remainder.stripe == ids[i] and @catalog[ids[i]].keeps_all_but(files, remainder.kept)
-  }
 
   proof remainders_decide(self, files, ids, remainders)
   damaged = remainders.filter(remainder => @needs_repair(remainder))
@@ -228,7 +222,6 @@ fn longest_run(kept: [Size]) -> KeptRun {
 
   var longest = KeptRun { index: 0, size: 0 }, index = 0
   for i, position in kept {
-    invariant longest.is_in(kept) and (longest.size > 0 or i == 0)
     invariant 0 <= index <= i
       and (index < i or i == 0)
       and every j in index..i { kept[j] == kept[index] + j - index }
@@ -260,8 +253,6 @@ fn Entry.encode_around(self, run: KeptRun, kept: [Size], edit drives: Drives) ->
   q = drives.read(@address(width + 1))
   kept_front = kept[..run.index].map(position => front[position].value[..])
   kept_back = kept[run.index + run.size..].map(position => back[position - end].value[..])
-  spec skipped = @shards[start..end]
-  prove p.value == @shards[width] and q.value == @shards[width + 1]
   prove front.map(shard => shard.value[..]) == @shards[..start]
   prove back.map(shard => shard.value[..]) == @shards[end..width]
   prove kept_front == @data_at(kept[..run.index])
@@ -271,7 +262,6 @@ fn Entry.encode_around(self, run: KeptRun, kept: [Size], edit drives: Drives) ->
     var middle = Parity(width, p.value, q.value)
     prove middle.is_of(@shards[..width])
     middle.trim(front.map(shard => shard.value[..]), back.map(shard => shard.value[..]))
-    prove middle.is_of(skipped)
     parity.surround(kept_front, middle, kept_back)
   } catch _ {
     panic("a stripe's shards are of one size, and the run isn't empty")
@@ -295,8 +285,6 @@ fn Archive.forget(edit self, files: [FileId]) {
 
     @files[file] = File { size: 0, popularity: @files[file].popularity, is_removed: true }
   }
-
-  proof forgetting_houses(old @files, @files, @catalog, files)
 }
 
 // Whether each of these was a file once, and each stripe that would be narrowed is whole.

@@ -33,7 +33,6 @@ fn Archive.salvage(edit self, id: Int) -> Bool {
   data_drives = kept.map(position => @catalog[id].layout.drives[position])
   layout = placement.salvaged_layout(data_drives, @drives.loads()) else return false
   checks = @catalog[id].encode_afresh(kept, edit @drives)
-  proof stay_stored(@catalog, old @drives, @drives)
   @narrow(id, kept, layout, checks)
   proof salvaging_keeps_files(old self, self, id, kept)
   true

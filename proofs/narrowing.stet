@@ -267,10 +267,6 @@ proof fn survivors_move(
   claim keeps_only(before, after, id, kept)
 
   pieces_live_in(before.files, before.catalog, id)
-  prove every piece: Piece {
-    narrow.pieces.has(piece)
-      == (home_of(before.files, piece) is some(was) and was.stripe == id and kept.has(was.position))
-  }
 }
 
 proof fn salvaging_keeps_files(before: Archive, after: Archive, id: Int, kept: [Size]) {
@@ -285,7 +281,6 @@ proof fn salvaging_keeps_files(before: Archive, after: Archive, id: Int, kept: [
     after.has_given_up(file)
       == (before.has_given_up(file) or before.catalog[id].has_lost_piece_of(file, before.drives))
   } by {
-    lacks_some_piece(before.files, file)
     lacks_some_piece(after.files, file)
   }
 

@@ -23,7 +23,6 @@ proof fn holders_are_homes(archive: Archive, files: [FileId], ids: [Int]) {
     if entry.holds_any(files) { ids.has(id) }
   } by {
     pieces_live_in(archive.files, archive.catalog, id)
-    prove every piece in entry.pieces { has_home_in(archive.files, piece.file, id) }
   }
 
   prove every file, found in archive.files {
@@ -89,8 +88,6 @@ proof fn remainders_decide(archive: Archive, files: [FileId], ids: [Int], remain
       prove not files.has(archive.catalog[remainder.stripe].pieces[position].file)
     }
   }
-
-  prove every i, id in ids { remainders[i].stripe == id and is_to_come(remainders, 0, id) }
 }
 
 spec fn is_to_come(remainders: [Remainder], done: Int, stripe: Int) -> Bool {
@@ -128,11 +125,6 @@ spec fn is_partway(
 spec fn is_as_safe(before: Archive, after: Archive, piece: Piece) -> Bool {
   after.can_read_piece(piece) == before.can_read_piece(piece)
     and (home_of(after.files, piece) is none) == (home_of(before.files, piece) is none)
-}
-
-proof fn removal_starts(start: Archive, files: [FileId], remainders: [Remainder]) {
-  require start.has_remainders(files, remainders)
-  claim is_partway(start, start, files, remainders, 0)
 }
 
 proof fn removal_goes_on(
@@ -197,17 +189,6 @@ spec fn are_forgotten(before: [File], after: [File], files: [FileId]) -> Bool {
   }
 }
 
-proof fn forgetting_houses(before: [File], after: [File], catalog: Catalog, files: [FileId]) {
-  require are_housed(before, catalog), are_forgotten(before, after, files)
-  require every piece: Piece {
-    if files.has(piece.file) { home_of(before, piece) is none }
-  }
-
-  claim are_housed(after, catalog)
-
-  prove every piece: Piece { home_of(after, piece) == home_of(before, piece) }
-}
-
 spec fn KeptRun.is_in(self, kept: [Size]) -> Bool {
   @index + @size <= kept.size
     and every i in @index..@index + @size { kept[i] == kept[@index] + i - @index }
@@ -228,8 +209,6 @@ proof fn run_splits(entry: Entry, run: KeptRun, kept: [Size]) {
     == entry.data_at(kept[..run.index])
       + entry.shards[start..end]
       + entry.data_at(kept[run.index + run.size..])
-
-  prove kept[run.index + run.size - 1] == end - 1
 }
 
 // Bytes freed, less those written, and bytes read.
@@ -311,9 +290,6 @@ proof fn sheds_the_rest(entry: Entry, kept: [Size], drives: Drives, end: Size, b
 
   if end > 0 {
     is_kept = below > 0 and kept[below - 1] == end - 1
-    prove kept.has(end - 1) == is_kept
     sheds_the_rest(entry, kept, drives, end - 1, below - Int(is_kept))
-  } else if below > 0 {
-    prove kept[0] < end
   }
 }

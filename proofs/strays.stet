@@ -92,10 +92,6 @@ proof fn narrowing_uses(
   }
 
   stripe_uses(after, stripe)
-  discarding_uses(before, without, id)
-  prove every i, position in kept { is_used(after, before[id].address(position)) } by {
-    prove after[stripe].address(i) == before[id].address(position)
-  }
 }
 
 proof fn merging_uses(before: Catalog, after: Catalog, job: Job, stripe: Int, garbage: [Address]) {
@@ -112,25 +108,11 @@ proof fn merging_uses(before: Catalog, after: Catalog, job: Job, stripe: Int, ga
     if is_used(before, address) { is_used(after, address) or garbage.has(address) }
   }
 
-  wide = after[stripe]
   stripe_uses(after, stripe)
-  prove every i, address in job.written { is_used(after, address) } by {
-    prove wide.address(target(job.merge, job.moves, i)) == address
-  }
-
-  prove every position, home in origins(sources) {
-    address_at(before, home) is some(address) and (is_used(after, address) or garbage.has(address))
-  } by {
-    prove is_used(after, wide.address(position))
-    cases is_moved(job.moves, position)
-  }
 
   prove every home: Home {
     if address_at(before, home) is some(address) { is_used(after, address) or garbage.has(address) }
   } by {
     origins_cover(sources, home)
-    if not is_source(sources, home.stripe) {
-      prove address_at(after, home) == address_at(before, home)
-    }
   }
 }
