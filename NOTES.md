@@ -13,10 +13,11 @@ None.
 7. The report's space saved and bytes read are what really happened on the drives.
 8. After a repair that names no stripe as needing drives, every file that I can still read survives any two more drive losses.
 9. A repair never costs me a file that I could read before it.
-10. A read gives me just the bytes that I added, or fails. A lost file never comes back with a hole in it.
+10. A read gives me just the bytes that I last stored in that file, or fails. It never gives older ones, or a mix. A lost file never comes back with a hole in it.
 11. Removing files never costs me another file, or its protection. A narrowed stripe's parity is exactly what encoding its data afresh would give.
 12. A removed file is never read again. Once no plan is under way, none of its shards is left on a working drive.
 13. A removal's figures are what really happened on the drives. One that fails changes nothing.
+14. Overwriting changes no other file's bytes, and an overwrite that fails changes nothing.
 
 ## Other rules
 - Popularity is a whole number that the caller sets for each file, such as last month's downloads. A stripe exactly at the threshold counts as cold. The caller sets the greatest width too, and there's no default.
@@ -39,3 +40,5 @@ None.
 - An empty file can be removed too, with every figure 0, and then fails as removed like any other.
 - A removed file's popularity counts for no stripe, and no repair lists it as lost.
 - If `trim` is given shards of the wrong size and would also leave none, it fails for the width.
+- An overwrite neither gives a merge up nor sets it back. It brings the copies and the parity that the merge has already written up to date, so the plan's steps and report are what they'd have been without it.
+- A repair gives a file up when it salvages a stripe in which the file lost a piece. While that stripe is still waiting for drives, overwriting the file names the stripe, even though the repair listed the file as lost.
