@@ -5,7 +5,7 @@ import ./placement { Load, Loads }
 
 pub type Kind = data_shard | parity_shard
 
-// Each write gets a new serial number, so it can never replace a shard that's in use.
+// Each `write` gets a new serial number, so only `rewrite` can replace a shard that's in use.
 pub data Address { drive: Drive, kind: Kind, serial: Int }
 
 pub data Traffic { data_read: Int = 0, parity_read: Int = 0, written: Int = 0, freed: Int = 0 }
@@ -100,6 +100,14 @@ pub fn Drives.write(edit self, drive: Drive, kind: Kind, take bytes: List<u8>) -
   @traffic.written += bytes.size
   @disks[drive].shards[address] = Frozen.of(bytes)
   address
+}
+
+// Replaces a shard's bytes, and keeps its address. The old bytes count as freed.
+pub fn Drives.rewrite(edit self, address: Address, take bytes: List<u8>) {
+  edit shard = @disks[address.drive].shards.get(address) else panic("the shard was written")
+  @traffic.freed += shard.size
+  @traffic.written += bytes.size
+  shard = Frozen.of(bytes)
 }
 
 // Does nothing if the shard's drive is lost.

@@ -18,3 +18,12 @@ test "a lost drive takes its shards with it" {
   expect drives.shard_count() == 0 and drives.traffic.freed == 1
   expect drives.add() == 2 and drives.is_working(2)
 }
+
+test "a shard is rewritten in place, and its neighbor is left alone" {
+  var drives = Drives(1)
+  shard = drives.write(0, :data_shard, [1, 2])
+  neighbor = drives.write(0, :data_shard, [3, 4])
+  drives.rewrite(shard, [5, 6])
+  expect drives.shard_count() == 2 and drives.traffic == Traffic { written: 6, freed: 2 }
+  expect drives.read(shard).value == [5, 6] and drives.read(neighbor).value == [3, 4]
+}
