@@ -192,6 +192,31 @@ fn Parity.take_off_front(edit self, front: Parity) {
   @q = divided
 }
 
+// New bytes for the data shard at `position`, in a stripe of this width. The difference is the sum
+// of its old bytes and its new ones, which is all that P and Q need to follow it.
+internal data Change { width: Width, position: Size, difference: List<u8> } where position < width
+
+internal fn difference(was: [u8], take now: List<u8>) -> List<u8> {
+  kernels.add(edit now, was)
+  now
+}
+
+// Whether the shard at this position is the one that changes, or P or Q.
+internal fn Change.affects(self, position: Size) -> Bool {
+  position == @position or position >= @width
+}
+
+// Brings the stripe's shard at this position up to date.
+internal fn Change.apply(self, position: Size, edit shard: [u8]) {
+  require @affects(position)
+
+  if position == @width + 1 {
+    kernels.add_scaled(edit shard, field.power_of_two(@position), @difference)
+  } else {
+    kernels.add(edit shard, @difference)
+  }
+}
+
 // Takes a stripe's data shards followed by its P and Q, with none for each that's lost. Returns the
 // lost ones, in the same order.
 pub fn rebuild(shards: [[u8]?]) -> List<List<u8>> fails Error {

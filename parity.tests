@@ -130,6 +130,27 @@ fn with_parity(shards: [List<u8>]) -> List<List<u8>> {
   shards + [p, q]
 }
 
+fn check_change(shards: [List<u8>], position: Size, now: List<u8>) {
+  change = Change { width: shards.size, position, difference: difference(shards[position], now) }
+  var stripe = with_parity(shards), expected = copy shards
+  for at in 0..stripe.size {
+    if change.affects(at) { change.apply(at, edit stripe[at]) }
+  }
+
+  expected[position] = now
+  expect stripe == with_parity(expected)
+}
+
+test "changing a shard agrees with the plain version" (seed: Int, width: Width, size: u8) {
+  shards = random_shards(seed, width + 1, size)
+  check_change(shards[..width], Sim.below(width), shards[width])
+}
+
+test "the widest stripe can be changed at any position" {
+  shards = random_shards(5, 256, 35)
+  for position in 0..255 { check_change(shards[..255], position, shards[255]) }
+}
+
 fn rebuilt(stripe: [List<u8>], lost: [Int]) -> List<List<u8>> {
   var shards = List<[u8]?>()
   for position, shard in stripe {
