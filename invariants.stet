@@ -2,7 +2,7 @@
 
 part of stripes
 
-// The bytes that a file was added with, or none if there's no such file or it was removed.
+// The bytes that were last stored in a file, or none if there's no such file or it was removed.
 pub spec fn Archive.contents(self, file: FileId) -> [u8]? {
   found = @files.get(file) else return none
   if found.is_removed { return none }

@@ -2,11 +2,11 @@
 
 pub module
 
-part entries, merging, narrowing, salvaging, removing, invariants
+part entries, merging, narrowing, salvaging, removing, overwriting, invariants
 part proofs/archive, proofs/narrowing, proofs/removing, proofs/strays
 
 import ./drives { Address, Drives, Kind }
-import ./parity { Parity, Width }
+import ./parity { Change, Parity, Width }
 import ./placement
 import ./planner
 import ./report
@@ -70,7 +70,7 @@ pub type Archive {
   }
 
 // A file is cut into pieces of one shard each. `homes` says where each is, or has none for a piece
-// that a repair has given up as lost. `shards` says what each held when the file was added.
+// that a repair has given up as lost. `shards` says what the caller last stored in each.
 type File {
   size: Size,
   popularity: Int,
@@ -95,6 +95,7 @@ pub type Error =
   | lost_file(FileId)
   | removed_file(FileId)
   | damaged_stripes(List<Int>)
+  | wrong_size(Size)
 
 Error is Shown {
   fn text(self) -> Text {
@@ -105,6 +106,7 @@ Error is Shown {
       :lost_file(file) => "part of file {file} is in a stripe that has lost more than two shards"
       :removed_file(file) => "file {file} was removed"
       :damaged_stripes(ids) => "these stripes have to be repaired first: {ids}"
+      :wrong_size(size) => "the new bytes have to match the file's size, which is {size}"
     }
   }
 }
@@ -346,11 +348,13 @@ fn Archive.popularity(self, entry: Entry) -> Int {
 fn cut(bytes: [u8], first: Size, count: Size, size: ShardSize) -> List<List<u8>> {
   claim result.size == count and are_pieces(result, bytes, first, size)
 
-  List.filled_by(count, i => {
-    var shard = copy bytes[(first + i) * size..].first_items(size)
-    shard.grow_to(size, 0)
-    shard
-  })
+  List.filled_by(count, i => cut_piece(bytes, first + i, size))
+}
+
+fn cut_piece(bytes: [u8], index: Size, size: ShardSize) -> List<u8> {
+  var shard = copy bytes[index * size..].first_items(size)
+  shard.grow_to(size, 0)
+  shard
 }
 
 // Writes a file's next pieces as a stripe on the emptiest drives.

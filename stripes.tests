@@ -686,6 +686,158 @@ test "a removal and its failures can be printed" {
   expect "{Error.damaged_stripes([4, 7])}" == "these stripes have to be repaired first: [4, 7]"
 }
 
+// Overwrites a file, and checks that the stripes, the space and the report stay as they were.
+fn Sample.overwrite(edit self, file: FileId, bytes: [u8]) {
+  before = copy @archive
+  @archive.overwrite(file, bytes)
+  @files[file] = copy bytes
+  expect @archive.stripes() == before.stripes() and @archive.stored_bytes() == before.stored_bytes()
+  expect @archive.report() == before.report() and @archive.has_true_parity()
+}
+
+// Returns an overwrite's failure, and checks that it changed nothing.
+fn Sample.failed_overwrite(edit self, file: FileId, bytes: [u8]) -> Error {
+  before = copy self
+  @archive.overwrite(file, bytes) catch failure {
+    expect @archive.stripes() == before.archive.stripes()
+    expect @archive.drives.traffic == before.archive.drives.traffic
+    expect @readable_without([]) == before.readable_without([])
+    return failure
+  }
+
+  panic("the overwrite should have failed")
+}
+
+// Four files of 8 bytes, each in a stripe of width 2.
+fn signatures() -> Sample {
+  var sample = Sample(12, 2, [])
+  for file in 0..4 {
+    sample.files.push("file{file}-v1".into_bytes())
+    expect sample.archive.add(sample.files[file], 2, 0) == file
+  }
+
+  sample
+}
+
+fn Sample.merge_signatures(edit self) {
+  _ = @archive.carry_out(@archive.plan(wide_policy))
+  expect @has_merged_signatures()
+}
+
+fn Sample.has_merged_signatures(self) -> Bool {
+  done = @archive.report()
+  @archive.layouts() == [(4, [0, 1, 5, 6, 10, 11, 3, 8, 7, 4])]
+    and @archive.stored_bytes() == 40
+    and (done.bytes_saved, done.bytes_read()) == (24, 36)
+}
+
+test "a file is overwritten in a stripe of its own" {
+  var sample = signatures()
+  sample.overwrite(1, "resigned")
+  expect sample.archive.read(1) == "resigned".bytes and sample.archive.stored_bytes() == 64
+  expect sample.survives_any_two_losses()
+}
+
+test "an overwritten file is merged like any other" {
+  var sample = signatures()
+  sample.overwrite(3, "resigned")
+  sample.merge_signatures()
+  for drive in [3, 8] { sample.archive.lose_drive(drive) }
+  expect sample.archive.read(3) == "resigned".bytes
+}
+
+test "a hot file is overwritten in a stripe that it shares, again and again" {
+  var sample = signatures()
+  sample.merge_signatures()
+  sample.archive.set_popularity(2, 100)
+  for bytes in ["resigned", "new-key!", "new-key!"] { sample.overwrite(2, bytes) }
+  expect sample.has_merged_signatures() and sample.archive.stripes()[0].popularity == 100
+  expect sample.archive.read(2) == "new-key!".bytes and sample.survives_any_two_losses()
+}
+
+test "an overwrite needs the file's own size, without its padding" {
+  var sample = Sample(12, 2, [18, 0])
+  expect sample.archive.stored_bytes() == 44
+  for size in [17, 20] {
+    expect sample.failed_overwrite(0, "x".repeat(size)) == :wrong_size(18)
+  }
+
+  sample.overwrite(0, "eighteen new bytes")
+  expect sample.archive.read(0) == "eighteen new bytes".bytes
+  sample.overwrite(1, "")
+  expect sample.failed_overwrite(1, "x") == :wrong_size(0)
+  expect sample.archive.stored_bytes() == 44 and sample.survives_any_two_losses()
+
+  for drive in [8, 3] { sample.archive.lose_drive(drive) }
+  expect sample.failed_overwrite(0, "x".repeat(18)) == :damaged_stripes([0, 2])
+  expect sample.archive.read(0) == "eighteen new bytes".bytes
+}
+
+test "a stripe with a lost drive has to be repaired before an overwrite" {
+  var sample = signatures()
+  sample.merge_signatures()
+  sample.archive.lose_drive(4)
+  expect sample.failed_overwrite(0, "resigned") == :damaged_stripes([4])
+  expect sample.failed_overwrite(0, "short") == :wrong_size(8)
+  expect sample.archive.read(0) == "file0-v1".bytes and sample.archive.stored_bytes() == 36
+  sample.archive.repair()
+  sample.overwrite(0, "resigned")
+  expect sample.archive.stored_bytes() == 40 and sample.survives_any_two_losses()
+}
+
+test "a removed file can't be overwritten, but one in its narrowed stripe can" {
+  var sample = signatures()
+  sample.merge_signatures()
+  _ = sample.remove([0])
+  for bytes in ["resigned", ""] { expect sample.failed_overwrite(0, bytes) == :removed_file(0) }
+  expect sample.failed_overwrite(9, "resigned") == :unknown_file(9)
+  sample.overwrite(1, "resigned")
+  expect sample.archive.stripes().map(stripe => stripe.id) == [5]
+  expect sample.archive.stored_bytes() == 32
+  expect sample.kept_files() == [1, 2, 3] and sample.survives_any_two_losses()
+}
+
+test "a lost file can't be overwritten, but one in its salvaged stripe can" {
+  var sample = signatures()
+  sample.merge_signatures()
+  for drive in [0, 1, 5] { sample.archive.lose_drive(drive) }
+  expect sample.failed_overwrite(1, "resigned") == :damaged_stripes([4])
+  _ = sample.failed_repair()
+  expect sample.failed_overwrite(1, "resigned") == :lost_file(1)
+  sample.overwrite(2, "resigned")
+  expect sample.archive.stored_bytes() == 28
+  expect sample.kept_files() == [2, 3] and sample.survives_any_two_losses()
+}
+
+test "an overwrite fails for its size before a lost file, and for that before a lost drive" {
+  var sample = merged_without([0, 1, 5])
+  _ = sample.failed_repair()
+  sample.archive.lose_drive(6)
+  expect sample.failed_overwrite(1, "short") == :wrong_size(8)
+  expect sample.failed_overwrite(1, "resigned") == :lost_file(1)
+  expect sample.failed_overwrite(2, "resigned") == :damaged_stripes([5])
+  expect "{Error.wrong_size(8)}" == "the new bytes have to match the file's size, which is 8"
+}
+
+test "a file isn't given up while its stripe waits for drives" {
+  var sample = merged_without([0, 1, 2, 4, 5, 7])
+  expect sample.failed_repair().short_of_drives == [4]
+  expect sample.failed_overwrite(1, "resigned") == :damaged_stripes([4])
+  _ = sample.archive.add_drive()
+  _ = sample.failed_repair()
+  expect sample.failed_overwrite(1, "resigned") == :lost_file(1)
+}
+
+test "an overwrite reads and writes only the file's own shards and their parity" {
+  var sample = merged_singles(255, 2)
+  file = sample.archive.catalog[510].pieces[each(0, 254)].file
+  was = sample.archive.drives.traffic
+  sample.overwrite(file, "four")
+  now = sample.archive.drives.traffic
+  expect now.data_read - was.data_read == 4 and now.parity_read - was.parity_read == 8
+  expect now.written - was.written == 12 and sample.readable_without([]) == sample.kept_files()
+}
+
 // What the report should say after a step, going by how the drives and the stripes have changed.
 fn expected_report(before: Archive, after: Archive, step: Step?) -> Report {
   var expected = before.report()

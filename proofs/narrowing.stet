@@ -180,8 +180,8 @@ proof fn narrowing_separates(
   }
 }
 
-// Whether a stripe's pieces all differ, have no home yet, and hold what their files were added
-// with.
+// Whether a stripe's pieces all differ, have no home yet, and hold what was last stored in their
+// files.
 spec fn are_homeless(files: [File], entry: Entry) -> Bool {
   every i, piece in entry.pieces {
     home_of(files, piece) is none
