@@ -838,6 +838,53 @@ test "an overwrite reads and writes only the file's own shards and their parity"
   expect now.written - was.written == 12 and sample.readable_without([]) == sample.kept_files()
 }
 
+test "a file can be overwritten at any step of a merge, which then goes on as before" {
+  var sample = signatures()
+  sample.archive.start(sample.archive.plan(wide_policy))
+  for _ in 0..each(0..=12) { expect sample.archive.step() is not none }
+  var undisturbed = copy sample.archive
+  sample.overwrite(each(0..4), "resigned")
+  expect sample.survives_any_two_losses()
+  expect sample.archive.remaining_steps() == undisturbed.remaining_steps()
+  expect sample.has_merged_signatures() and sample.survives_any_two_losses()
+}
+
+test "a plan ends even if every file is overwritten after every step" {
+  var sample = signatures(), rng = random.new(1)
+  sample.archive.start(sample.archive.plan(wide_policy))
+  for _ in 0..12 {
+    expect sample.archive.step() is not none
+    for file in 0..4 { sample.overwrite(file, rng.bytes(8)) }
+  }
+
+  expect sample.archive.step() is none
+  expect sample.has_merged_signatures() and sample.survives_any_two_losses()
+}
+
+test "a merge has the new bytes of a file that was only hot while it was overwritten" {
+  var sample = signatures()
+  sample.archive.start(sample.archive.plan(wide_policy))
+  for _ in 0..2 { _ = sample.archive.step() }
+  sample.archive.set_popularity(3, 100)
+  sample.overwrite(3, "resigned")
+  sample.archive.set_popularity(3, 0)
+  expect sample.archive.step() == :committed(4) and sample.survives_any_two_losses()
+}
+
+test "a merge that can no longer commit doesn't get in an overwrite's way" {
+  var sample = signatures()
+  sample.archive.start(sample.archive.plan(wide_policy))
+  for _ in 0..2 { _ = sample.archive.step() }
+
+  // These drives have the merge's copy, P and Q, and nothing of file 3's own stripe.
+  lost: Drive? = each(8, 7, 4, none)
+  if lost is some(drive) { sample.archive.lose_drive(drive) } else { _ = sample.remove([0]) }
+  sample.overwrite(3, "resigned")
+  expect sample.archive.remaining_steps()[0] is :skipped(_)
+  sample.archive.repair()
+  expect sample.archive.is_tidy() and sample.survives_any_two_losses()
+}
+
 // What the report should say after a step, going by how the drives and the stripes have changed.
 fn expected_report(before: Archive, after: Archive, step: Step?) -> Report {
   var expected = before.report()
