@@ -1120,6 +1120,51 @@ test "a file can be removed at any step of a merge that needs its stripe" {
   expect sample.archive.is_tidy() and sample.survives_any_two_losses()
 }
 
+// How an overwrite should fail, by a search of every stripe. A file has been given up if some of
+// its pieces are in none.
+fn Sample.plain_overwrite_failure(self, file: FileId, size: Size) -> Error? {
+  bytes = @files.get(file) else return :unknown_file(file)
+  if @removed.has(file) { return :removed_file(file) }
+  if size != bytes.size { return :wrong_size(bytes.size) }
+
+  var pieces = 0, damaged = List<Int>()
+  for stripe in @archive.stripes() {
+    here = @archive.catalog[stripe.id].pieces.count(piece => piece.file == file)
+    pieces += here
+    if here > 0 and @archive.shards_lost(stripe) > 0 { damaged.push(stripe.id) }
+  }
+
+  if 4 * pieces < size { return :lost_file(file) }
+  if damaged.is_empty() { none } else { :damaged_stripes(damaged.sorted()) }
+}
+
+// Tries an overwrite, and checks it against the plain version. The same files can be read
+// afterward.
+fn Sample.checked_overwrite(edit self, file: FileId, bytes: [u8]) {
+  if @plain_overwrite_failure(file, bytes.size) is some(failure) {
+    expect @failed_overwrite(file, bytes) == failure
+    return
+  }
+
+  readable = @readable_without([])
+  var undisturbed = copy @archive
+  @overwrite(file, bytes)
+  expect @readable_without([]) == readable
+
+  var finished = copy self
+  expect finished.archive.remaining_steps() == undisturbed.remaining_steps()
+  expect finished.archive.report() == undisturbed.report() and finished.archive.has_true_parity()
+  expect finished.readable_without([]) == readable
+}
+
+test "an overwrite names each damaged stripe once, in the order of their ids" {
+  var sample = Sample(6, 2, [20])
+  _ = sample.archive.carry_out(sample.archive.plan(Policy { ..policy, max_width: 4 }))
+  expect not sample.archive.files[0].stripe_ids().is_sorted()
+  for drive in 0..6 { sample.archive.lose_drive(drive) }
+  expect sample.failed_overwrite(0, "x".repeat(20)) == :damaged_stripes([2, 3])
+}
+
 // Takes one step of a plan, and checks the rules that are about single steps.
 fn Sample.checked_step(edit self, popularities: [Int]) {
   before = copy self
@@ -1158,7 +1203,19 @@ test "the rules hold when files are removed along the way" (seed: Int) {
   for losses_at_once in 0..=3 { check_random_run(seed, losses_at_once, removes_files: true) }
 }
 
-fn check_random_run(seed: Int, losses_at_once: Size, removes_files: Bool = false) {
+test "the rules hold when files are overwritten along the way" (seed: Int) {
+  set_time_limit(120s)
+  for losses_at_once in 0..=3 {
+    check_random_run(seed, losses_at_once, removes_files: true, overwrites_files: true)
+  }
+}
+
+fn check_random_run(
+  seed: Int,
+  losses_at_once: Size,
+  removes_files: Bool = false,
+  overwrites_files: Bool = false,
+) {
   var rng = random.new(seed), sample = Sample(6 + rng.below(6), 1, [])
   var popularities = List<Int>(), losses_since_repair = 0
   for _ in 0..6 {
@@ -1203,6 +1260,12 @@ fn check_random_run(seed: Int, losses_at_once: Size, removes_files: Bool = false
         sample.checked_removal(files)
       }
       else => sample.checked_step(popularities)
+    }
+
+    if overwrites_files and rng.below(3) == 0 {
+      file = rng.below(sample.files.size + 1)
+      size = if rng.below(8) == 0 { rng.below(20) } else { sample.files.get(file)?.size else 0 }
+      sample.checked_overwrite(file, rng.bytes(size))
     }
 
     if losses_since_repair <= 2 { expect sample.readable_without([]) == sample.kept_files() }

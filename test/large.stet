@@ -1,6 +1,6 @@
 // Merges 255 MiB into stripes of the greatest width, loses two drives and reads it all back. Then
-// it tries three lost drives and a repair, and a removal. Unlike the other tests, it's run as a
-// built program.
+// it tries three lost drives and a repair, a removal, and overwriting. Unlike the other tests, it's
+// run as a built program.
 
 import random
 import stripes { Archive, Policy }
@@ -19,6 +19,7 @@ fn main() {
 
   salvage_widest()
   narrow_widest()
+  overwrite_widest()
 }
 
 // Each file has a stripe of width 5 to itself, so most outlive the wide stripe that they end up in.
@@ -65,4 +66,23 @@ fn narrow_widest() {
 
   if archive.remove(ids).stripes_dropped != 16 { panic("every stripe should be dropped") }
   if archive.stored_bytes() != 0 { panic("nothing should be left") }
+}
+
+// The file is in merged stripes, in narrow ones, and in a merge that's about to commit.
+fn overwrite_widest() {
+  var archive = Archive(drive_count: 260, shard_size: 65_537), rng = random.new(4)
+  size = 16 * 255 * 65_537 - 9
+  file = archive.add(rng.bytes(size), width: 5, popularity: 0)
+  archive.start(archive.plan(Policy { popularity_threshold: 0, max_width: 255 }))
+  while archive.step() is some(step) {
+    if step is :wrote_parity and archive.report().merges == 8 { break }
+  }
+
+  bytes = rng.bytes(size)
+  archive.overwrite(file, bytes)
+  while archive.step() is not none {}
+  if archive.stored_bytes() != 16 * 257 * 65_537 { panic("every merge should have been done") }
+
+  for drive in [0, 129] { archive.lose_drive(drive) }
+  if archive.read(file) != bytes { panic("the file should have its new bytes") }
 }
