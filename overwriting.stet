@@ -27,7 +27,11 @@ fn Archive.overwrite_piece(edit self, piece: Piece, take shard: List<u8>) {
   difference = @catalog[home.stripe].overwrite(home.position, shard, edit @drives)
 
   // Only the first job can have written anything.
-  if @run.jobs.first() is some(job) { job.follow(home, difference, @catalog, edit @drives) }
+  if @run.jobs.first() is some(job)
+      and merged_position(@catalog, job.merge.sources, home) is some(position) {
+    change = Change { width: job.merge.layout.width(), position, difference }
+    job.update_written(change, edit @drives)
+  }
 }
 
 // Replaces the data shard at this position, and updates P and Q to match. Returns the difference.
@@ -48,38 +52,28 @@ fn Entry.overwrite(
   change.difference
 }
 
-// Updates the copy and the parity that a merge has written from the data shard at `home`, or its
-// commit would bring the old bytes back. Even a merge that's too hot needs this, since it may cool
-// again before its next step.
-fn Job.follow(self, home: Home, take difference: List<u8>, catalog: Catalog, edit drives: Drives) {
-  position = merged_position(@merge.sources, home) else return
-  if not are_in_catalog(@merge.sources, catalog) { return }
+// Where the data shard at `home` goes in the wide stripe. It's none if the shard isn't part of the
+// merge, or if one of the merge's stripes has gone. Heat doesn't count, since a stripe may cool
+// again before the next step.
+fn merged_position(catalog: Catalog, sources: [Stripe], home: Home) -> Size? {
+  index = try sources.find_where(source => source.id == home.stripe)
+  for source in sources {
+    entry = try catalog.get(source.id)
+    if entry.layout.width() != source.layout.width() { return none }
+  }
 
-  change = Change { width: @merge.layout.width(), position, difference }
+  sources[..index].sum(source => Int(source.layout.width())) + home.position
+}
+
+// Updates the copy and the parity that a merge has written, or its commit would bring old bytes
+// back.
+fn Job.update_written(self, change: Change, edit drives: Drives) {
   for i, address in @written {
-    at = if i < @moves.size { @moves[i].position } else { change.width + i - @moves.size }
-    if change.affects(at) and drives.is_working(address.drive) {
-      update_shard(edit drives, address, at, change)
+    position = if i < @moves.size { @moves[i].position } else { change.width + i - @moves.size }
+    if change.affects(position) and drives.is_working(address.drive) {
+      update_shard(edit drives, address, position, change)
     }
   }
-}
-
-// Where the data shard at `home` goes in the wide stripe, or none if it isn't part of the merge.
-fn merged_position(sources: [Stripe], home: Home) -> Size? {
-  var start = 0
-  for source in sources {
-    if source.id == home.stripe { return start + home.position }
-    start += source.layout.width()
-  }
-
-  none
-}
-
-// A merge that has lost one of its stripes can never commit.
-fn are_in_catalog(sources: [Stripe], catalog: Catalog) -> Bool {
-  sources.all(source => {
-    catalog.get(source.id) is some(entry) and entry.layout.width() == source.layout.width()
-  })
 }
 
 // Applies a change to the shard at this address, which has this position in its stripe.
