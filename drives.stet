@@ -104,6 +104,12 @@ pub fn Drives.write(edit self, drive: Drive, kind: Kind, take bytes: List<u8>) -
 
 // Replaces a shard's bytes, and keeps its address. The old bytes count as freed.
 pub fn Drives.rewrite(edit self, address: Address, take bytes: List<u8>) {
+  proved require @stored(address) is some(was) and was.size == bytes.size
+  claim @stored(address) == bytes and @has_places_of(old self)
+  claim every other: Address {
+    other == address or @stored(other) == (old self).stored(other)
+  }
+
   edit shard = @disks[address.drive].shards.get(address) else panic("the shard was written")
   @traffic.freed += shard.size
   @traffic.written += bytes.size
@@ -158,4 +164,14 @@ pub spec fn Drives.keeps_as_in(self, earlier: Drives, address: Address) -> Bool 
 
 pub spec fn Drives.has_losses_of(self, earlier: Drives) -> Bool {
   every drive: Drive { @is_working(drive) == earlier.is_working(drive) }
+}
+
+// Whether the same drives have shards at the same addresses, which take the same space.
+pub spec fn Drives.has_places_of(self, earlier: Drives) -> Bool {
+  @disks.size == earlier.disks.size
+    and @next_serial == earlier.next_serial
+    and @has_losses_of(earlier)
+    and @bytes_held() == earlier.bytes_held()
+    and @traffic.written - @traffic.freed == earlier.traffic.written - earlier.traffic.freed
+    and every address: Address { @holds(address) == earlier.holds(address) }
 }

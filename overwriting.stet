@@ -5,13 +5,45 @@ part of stripes
 
 // Replaces all of a file's bytes with as many new ones. It changes nothing if it fails.
 pub fn Archive.overwrite(edit self, file: FileId, bytes: [u8]) fails Error {
+  claim succeeds == (old self).can_overwrite(file, bytes.size)
+  claim if fails failure { (old self).is_first_refusal(failure, file, bytes.size) }
+  claim if succeeds { @contents(file) == bytes } else { identical(self, old self) }
+
+  // It changes no other file, and costs none.
+  claim every other: FileId {
+    other == file or @contents(other) == (old self).contents(other)
+  }
+
+  claim every other: FileId {
+    @can_read(other) == (old self).can_read(other)
+      and @has_removed(other) == (old self).has_removed(other)
+  }
+
+  // The stripes, the space and any plan that's under way stay as they were.
+  claim have_same_shapes(old @catalog, @catalog) and @drives.has_places_of(old @drives)
+  claim identical(@run, old @run)
+
   @check_overwrite(file, bytes.size)
-  for index in 0..@files[file].homes.size {
+  piece_count = bytes.size.ceil_div(@shard_size)
+  for index in 0..piece_count {
+    invariant have_same_shapes(old @catalog, @catalog) and @drives.has_places_of(old @drives)
+    invariant differ_only_in_bytes(old @files, @files, file)
+    invariant index <= @files[file].shards.size
+    invariant every done in 0..index {
+      is_piece(@files[file].shards[done], bytes, done, @shard_size)
+    }
+
     @overwrite_piece(Piece { file, index }, cut_piece(bytes, index, @shard_size))
   }
+
+  proof first_pieces_join(@files[file].shards, bytes, piece_count, @shard_size)
+  proof overwriting_keeps_files(old self, self, file)
 }
 
 fn Archive.check_overwrite(self, file: FileId, size: Size) fails Error {
+  claim succeeds == @can_overwrite(file, size)
+  claim if fails failure { @is_first_refusal(failure, file, size) }
+
   @check_file(file)
   if size != @files[file].size { fail :wrong_size(@files[file].size) }
   if @files[file].homes.any(home => home is none) { fail :lost_file(file) }
@@ -21,34 +53,64 @@ fn Archive.check_overwrite(self, file: FileId, size: Size) fails Error {
   if not damaged.is_empty() { fail :damaged_stripes(damaged) }
 }
 
-fn Archive.overwrite_piece(edit self, piece: Piece, take shard: List<u8>) {
+fn Archive.overwrite_piece(edit self, piece: Piece, shard: [u8]) {
+  proved require shard.size == @shard_size
+  proved require every id: Int { not @is_damaged_stripe_of(piece.file, id) }
+  claim has_new_piece(old @files, @files, piece, shard)
+  claim have_same_shapes(old @catalog, @catalog) and @drives.has_places_of(old @drives)
+
   home = @files[piece.file].homes[piece.index] else panic("the file isn't lost")
   @files[piece.file].shards = proof_only(@files[piece.file].shards.with_item_at(piece.index, shard))
   difference = @catalog[home.stripe].overwrite(home.position, shard, edit @drives)
+  spec between = @drives
+  prove is_overwritten(old @catalog, @catalog, home, shard)
+  proof same_addresses(old @catalog, @catalog, @drives.next_serial)
+  proof overwriting_houses(old @files, @files, old @catalog, @catalog, piece, home, shard)
+  proof overwriting_stores(old @catalog, @catalog, home.stripe, old @drives, @drives)
+  prove every job in @run.jobs { is_staged(job, old @catalog, @drives) } by {
+    stays_staged(job, old @catalog, old @drives, @drives)
+  }
+
+  prove every job in @run.jobs {
+    if not (has_sources(@catalog, job.merge.sources)
+        and is_source(job.merge.sources, home.stripe)) {
+      is_staged(job, @catalog, @drives)
+    }
+  } by {
+    overwriting_misses_job(job, old @catalog, @catalog, home, shard, @drives)
+  }
 
   // Only the first job can have written anything.
   if @run.jobs.first() is some(job)
       and merged_position(@catalog, job.merge.sources, home) is some(position) {
     change = Change { width: job.merge.layout.width(), position, difference }
+    proof wide_stripe_changes(job.merge, old @catalog, @catalog, home, shard, change)
     job.update_written(change, edit @drives)
+    proof updating_stages(job, old @catalog, @catalog, change, between, @drives)
+    proof rewriting_spares_stores(@catalog, job.written, between, @drives)
   }
 }
 
 // Replaces the data shard at this position, and updates P and Q to match. Returns the difference.
-fn Entry.overwrite(
-  edit self,
-  position: Size,
-  take shard: List<u8>,
-  edit drives: Drives,
-) -> List<u8> {
+fn Entry.overwrite(edit self, position: Size, shard: [u8], edit drives: Drives) -> List<u8> {
+  proved require @is_on(drives), @is_whole(drives)
+  proved require position < @pieces.size, shard.size == @shard_size()
+  claim @is_overwritten(old self, position, shard) and @is_on(drives)
+  claim every stored in @shards { stored.size == shard.size }
+  claim parity.is_difference(result, (old @shards)[position], shard)
+  claim drives.has_places_of(old drives) and (old self).has_all_rewritten(old drives, drives)
+
   width = @layout.width()
-  spec whole = parity.stripe_of(@shards[..width].with_item_at(position, shard))
+  spec data_shards = @shards[..width].with_item_at(position, shard)
   was = drives.read(@address(position))
   change = Change { width, position, difference: parity.difference(was.value, shard) }
+  proof parity.is_stripe_of_its_data(@shards)
+  proof parity.makes_stripe(data_shards, shard.size)
+  proof parity.changes_stripe(change, @shards[..width], data_shards)
   drives.rewrite(@address(position), shard)
   update_shard(edit drives, @address(width), width, change)
   update_shard(edit drives, @address(width + 1), width + 1, change)
-  @shards = proof_only(whole)
+  @shards = proof_only(parity.stripe_of(data_shards))
   change.difference
 }
 
@@ -56,19 +118,36 @@ fn Entry.overwrite(
 // merge, or if one of the merge's stripes has gone. Heat doesn't count, since a stripe may cool
 // again before the next step.
 fn merged_position(catalog: Catalog, sources: [Stripe], home: Home) -> Size? {
+  proved require piece_at(catalog, home) is not none
+  claim (result is not none) == (has_sources(catalog, sources) and is_source(sources, home.stripe))
+  claim if result is some(position) { origins(sources).get(position) == home }
+
   index = try sources.find_where(source => source.id == home.stripe)
   for source in sources {
     entry = try catalog.get(source.id)
     if entry.layout.width() != source.layout.width() { return none }
   }
 
+  proof origin_at(sources, index, home)
   sources[..index].sum(source => Int(source.layout.width())) + home.position
 }
 
 // Updates the copy and the parity that a merge has written, or its commit would bring old bytes
 // back.
 fn Job.update_written(self, change: Change, edit drives: Drives) {
+  proved require change.width == @merge.layout.width()
+  proved require every address in @written {
+    drives.holds(address) or not drives.is_working(address.drive)
+  }
+
+  claim @has_applied(change, old drives, drives) and rewrites_only(@written, old drives, drives)
+
   for i, address in @written {
+    invariant rewrites_only(@written[..i], old drives, drives)
+    invariant every done in 0..i {
+      is_updated(@written[done], target(@merge, @moves, done), change, old drives, drives)
+    }
+
     position = if i < @moves.size { @moves[i].position } else { change.width + i - @moves.size }
     if change.affects(position) and drives.is_working(address.drive) {
       update_shard(edit drives, address, position, change)
@@ -78,7 +157,51 @@ fn Job.update_written(self, change: Change, edit drives: Drives) {
 
 // Applies a change to the shard at this address, which has this position in its stripe.
 fn update_shard(edit drives: Drives, address: Address, position: Size, change: Change) {
+  proved require drives.holds(address)
+  claim is_updated(address, position, change, old drives, drives)
+  claim rewrites_only([address], old drives, drives)
+
   var shard = drives.read(address).into_owned()
   change.apply(position, edit shard)
   drives.rewrite(address, shard)
+}
+
+// Whether this is a file of this size, which isn't removed or lost, and whose stripes are all
+// whole.
+pub spec fn Archive.can_overwrite(self, file: FileId, size: Int) -> Bool {
+  @files.get(file) is some(found)
+    and not found.is_removed
+    and found.size == size
+    and not @has_given_up(file)
+    and every id: Int { not @is_damaged_stripe_of(file, id) }
+}
+
+// Whether this is the first of an overwrite's failures that applies.
+spec fn Archive.is_first_refusal(self, failure: Error, file: FileId, size: Int) -> Bool {
+  found = @files.get(file) else return failure == :unknown_file(file)
+  if found.is_removed { return failure == :removed_file(file) }
+  if found.size != size { return failure == :wrong_size(found.size) }
+  if @has_given_up(file) { return failure == :lost_file(file) }
+  failure is :damaged_stripes(ids)
+    and (every i in 1..ids.size { ids[i - 1] < ids[i] })
+    and every id: Int { ids.has(id) == @is_damaged_stripe_of(file, id) }
+}
+
+spec fn Archive.is_damaged_stripe_of(self, file: FileId, id: Int) -> Bool {
+  has_home_in(@files, file, id) and @catalog.get(id) is some(entry) and not entry.is_whole(@drives)
+}
+
+// Whether the same stripes have the same pieces, at the same addresses.
+spec fn have_same_shapes(before: Catalog, after: Catalog) -> Bool {
+  every id: Int {
+    if before.get(id) is some(was) {
+      after.get(id) is some(entry) and entry.has_shape_of(was)
+    } else {
+      not after.has(id)
+    }
+  }
+}
+
+spec fn Entry.has_shape_of(self, was: Entry) -> Bool {
+  @layout == was.layout and @pieces == was.pieces and @serials == was.serials
 }

@@ -197,6 +197,8 @@ fn Parity.take_off_front(edit self, front: Parity) {
 internal data Change { width: Width, position: Size, difference: List<u8> } where position < width
 
 internal fn difference(was: [u8], take now: List<u8>) -> List<u8> {
+  claim is_difference(result, was, old now)
+
   kernels.add(edit now, was)
   now
 }
@@ -209,9 +211,13 @@ internal fn Change.affects(self, position: Size) -> Bool {
 // Brings the stripe's shard at this position up to date.
 internal fn Change.apply(self, position: Size, edit shard: [u8]) {
   require @affects(position)
+  claim shard == @applied(position, old shard)
 
   if position == @width + 1 {
     kernels.add_scaled(edit shard, field.power_of_two(@position), @difference)
+    prove every x: u8 { multiply(doubled(1, @position), x) == doubled(x, @position) } by {
+      field.scaling_is_doubling(x, @position)
+    }
   } else {
     kernels.add(edit shard, @difference)
   }
@@ -341,6 +347,26 @@ pub spec fn stripe_of(shards: [[u8]]) -> [[u8]] {
   p = range_list(0, size).map(i => p_byte(shards, i))
   q = range_list(0, size).map(i => q_byte(shards, i))
   shards + [p, q]
+}
+
+internal spec fn is_difference(sum: [u8], was: [u8], now: [u8]) -> Bool {
+  was.size == sum.size and now.size == sum.size and every i, byte in sum { byte == now[i] ^ was[i] }
+}
+
+// What a change makes of the stripe's shard at this position.
+internal spec fn Change.applied(self, position: Int, shard: [u8]) -> [u8] {
+  claim result.size == shard.size
+
+  if position != @position and position < @width { return shard }
+  times = if position == @width + 1 { @position } else { 0 }
+  range_list(0, shard.size)
+    .map(i => (shard.get(i) else 0) ^ doubled(@difference.get(i) else 0, times))
+}
+
+// Whether applying a change to each shard of one stripe gives the other.
+internal spec fn Change.turns(self, before: [[u8]], after: [[u8]]) -> Bool {
+  after.size == before.size
+    and every position, shard in before { after[position] == @applied(position, shard) }
 }
 
 // Whether `whole` is a stripe, and `shards` is the same but for those that are lost.

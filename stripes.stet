@@ -3,7 +3,7 @@
 pub module
 
 part entries, merging, narrowing, salvaging, removing, overwriting, invariants
-part proofs/archive, proofs/narrowing, proofs/removing, proofs/strays
+part proofs/archive, proofs/narrowing, proofs/removing, proofs/overwriting, proofs/strays
 
 import ./drives { Address, Drives, Kind }
 import ./parity { Change, Parity, Width }
@@ -48,8 +48,10 @@ pub type Archive {
   claim every job in @run.jobs { are_spare(job.written, @catalog, @drives.next_serial) }
   claim every job in @run.jobs { is_staged(job, @catalog, @drives) }
   claim every job in @run.jobs { predates(job, @next_stripe_id) }
-  // No call changes what a file holds, from when it's added until it's removed.
-  claim every method except [write_stripe, remove, forget] { @has_files_of(old self) }
+  // No call but `overwrite` changes what a file holds, from when it's added until it's removed.
+  claim every method except [write_stripe, remove, forget, overwrite, overwrite_piece] {
+    @has_files_of(old self)
+  }
   // A file stays as popular as the caller last said, so it can't be merged by mistake.
   claim every method except [set_popularity] {
     every file in 0..old @files.size { @popularity_of(file) == (old self).popularity_of(file) }
@@ -352,6 +354,8 @@ fn cut(bytes: [u8], first: Size, count: Size, size: ShardSize) -> List<List<u8>>
 }
 
 fn cut_piece(bytes: [u8], index: Size, size: ShardSize) -> List<u8> {
+  claim is_piece(result, bytes, index, size)
+
   var shard = copy bytes[index * size..].first_items(size)
   shard.grow_to(size, 0)
   shard

@@ -8,6 +8,10 @@ pub proof fn sums_regroup(x: u8, y: u8, added: u8) {
   claim (x ^ (y ^ added)) == (x ^ y) ^ added and ((x ^ added) ^ (y ^ added)) == x ^ y by bits
 }
 
+pub proof fn difference_replaces(rest: u8, was: u8, now: u8) {
+  claim ((rest ^ was) ^ (now ^ was)) == rest ^ now by bits
+}
+
 pub proof fn double_distributes(x: u8, y: u8, added: u8) {
   claim (double(x ^ y) ^ added) == (double(x) ^ added) ^ double(y) by bits
 }

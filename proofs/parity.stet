@@ -277,3 +277,67 @@ proof fn joins(whole: Parity, first: Parity, second: Parity) {
     }
   }
 }
+
+proof fn one_term_changes(before: [[u8]], after: [[u8]], position: Size, i: Int) {
+  spec added = byte_at(after, position, i) ^ byte_at(before, position, i)
+
+  require after.size == before.size, position < before.size
+  require every other, shard in before { other == position or after[other] == shard }
+
+  claim p_byte(after, i) == p_byte(before, i) ^ added
+  claim q_byte(after, i) == q_byte(before, i) ^ doubled(added, position)
+
+  if position > 0 {
+    one_term_changes(before[1..], after[1..], position - 1, i)
+    field.sums_swap(p_byte(before[1..], i), added, byte_at(before, 0, i))
+    field.double_distributes(
+      q_byte(before[1..], i),
+      doubled(added, position - 1),
+      byte_at(before, 0, i),
+    )
+  } else {
+    prove after[1..] == before[1..]
+    field.difference_replaces(p_byte(before[1..], i), byte_at(before, 0, i), byte_at(after, 0, i))
+    field.difference_replaces(
+      field.double(q_byte(before[1..], i)),
+      byte_at(before, 0, i),
+      byte_at(after, 0, i),
+    )
+  }
+}
+
+// Updating a stripe gives just what encoding its new data would.
+internal proof fn changes_stripe(change: Change, before: [[u8]], after: [[u8]]) {
+  spec size = change.difference.size
+  spec width = change.width
+
+  require before.size == width, after.size == width, every shard in before { shard.size == size }
+  require every other, shard in before { other == change.position or after[other] == shard }
+  require is_difference(change.difference, before[change.position], after[change.position])
+
+  claim change.turns(stripe_of(before), stripe_of(after))
+
+  makes_stripe(before, size)
+  makes_stripe(after, size)
+  prove every i in 0..size {
+    p_byte(after, i) == p_byte(before, i) ^ change.difference[i]
+      and q_byte(after, i) == q_byte(before, i) ^ doubled(change.difference[i], change.position)
+  } by {
+    one_term_changes(before, after, change.position, i)
+  }
+
+  prove after[change.position] == change.applied(change.position, before[change.position])
+  prove stripe_of(after)[width] == change.applied(width, stripe_of(before)[width])
+  prove stripe_of(after)[width + 1] == change.applied(width + 1, stripe_of(before)[width + 1])
+}
+
+internal proof fn is_stripe_of_its_data(whole: [[u8]]) {
+  spec width = whole.size - 2
+
+  require is_stripe(whole)
+
+  claim whole == stripe_of(whole[..width])
+
+  prove whole[width] == stripe_of(whole[..width])[width]
+  prove whole[width + 1] == stripe_of(whole[..width])[width + 1]
+}

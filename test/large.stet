@@ -74,8 +74,8 @@ fn overwrite_widest() {
   size = 16 * 255 * 65_537 - 9
   file = archive.add(rng.bytes(size), width: 5, popularity: 0)
   archive.start(archive.plan(Policy { popularity_threshold: 0, max_width: 255 }))
-  while archive.step() is some(step) {
-    if step is :wrote_parity and archive.report().merges == 8 { break }
+  for _ in 0..9 {
+    while archive.step() is some(step) and step is not :wrote_parity {}
   }
 
   bytes = rng.bytes(size)
