@@ -89,6 +89,28 @@ pub fn read_after_removal(
   read_after_losses(archive, file, lost, steps)
 }
 
+// After an overwrite, that file reads back with its new bytes and any other with its old ones, when
+// any two drives are lost and a plan that was under way goes on.
+pub fn read_after_overwrite(
+  take archive: Archive,
+  overwritten: FileId,
+  new_bytes: [u8],
+  file: FileId,
+  lost: [Drive; 2],
+  steps: [Size; 3],
+) -> List<u8>? fails stripes.Error {
+  proved require archive.is_whole(), archive.can_read(file)
+  claim succeeds == archive.can_overwrite(overwritten, new_bytes.size)
+  claim if succeeds {
+    result is some(bytes)
+      and if file == overwritten { bytes == new_bytes } else { archive.contents(file) == bytes }
+  }
+
+  archive.overwrite(overwritten, new_bytes)
+  for _ in 0..steps[0] { _ = archive.step() }
+  read_after_losses(archive, file, lost, [steps[1], steps[2]])
+}
+
 fn lose_and_go_on(edit archive: Archive, lost: Drive, steps: Size) {
   claim every file: FileId {
     if (old archive).contents(file) is some(bytes) { archive.contents(file) == bytes }
