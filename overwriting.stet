@@ -27,9 +27,9 @@ pub fn Archive.overwrite(edit self, file: FileId, bytes: [u8]) fails Error {
   piece_count = bytes.size.ceil_div(@shard_size)
   for index in 0..piece_count {
     invariant have_same_shapes(old @catalog, @catalog) and @drives.has_places_of(old @drives)
-    invariant differ_only_in_bytes(old @files, @files, file)
-    invariant index <= @files[file].shards.size
-    invariant every done in 0..index {
+
+    // The pieces so far hold the new bytes.
+    invariant index <= @files[file].shards.size and every done in 0..index {
       is_piece(@files[file].shards[done], bytes, done, @shard_size)
     }
 

@@ -43,8 +43,6 @@ proof fn same_addresses(before: Catalog, after: Catalog, next: Int) {
   claim every address: Address {
     if is_used(before, address) { is_used(after, address) }
   }
-
-  prove every home: Home { address_at(after, home) == address_at(before, home) }
 }
 
 proof fn overwriting_houses(
@@ -59,9 +57,6 @@ proof fn overwriting_houses(
   require are_housed(old_files, before), home_of(old_files, piece) == home
   require is_overwritten(before, after, home, shard), has_new_piece(old_files, files, piece, shard)
   claim are_housed(files, after)
-
-  prove every other: Home { piece_at(after, other) == piece_at(before, other) }
-  prove every other: Piece { home_of(files, other) == home_of(old_files, other) }
 }
 
 // Whether this piece now holds `shard`, and nothing else about the files has changed.
@@ -167,8 +162,6 @@ proof fn overwriting_misses_job(
   claim is_staged(job, after, drives)
 
   if has_sources(after, job.merge.sources) {
-    prove has_sources(before, job.merge.sources)
-    prove every origin in homes { shard_at(after, origin) == shard_at(before, origin) }
     prove shards_at(after, homes) == shards_at(before, homes)
   }
 }
@@ -228,13 +221,6 @@ proof fn overwriting_keeps_files(before: Archive, after: Archive, changed: FileI
   require have_same_shapes(before.catalog, after.catalog), after.drives.has_losses_of(before.drives)
   require differ_only_in_bytes(before.files, after.files, changed)
   claim every file: FileId { after.can_read(file) == before.can_read(file) }
-
-  prove every home: Home? {
-    is_readable(after.catalog, after.drives, home)
-      == is_readable(before.catalog, before.drives, home)
-  } by {
-    same_losses(before.catalog, before.drives, after.drives, home)
-  }
 }
 
 proof fn first_pieces_join(shards: [[u8]], bytes: [u8], count: Size, size: Int) {
@@ -244,8 +230,6 @@ proof fn first_pieces_join(shards: [[u8]], bytes: [u8], count: Size, size: Int) 
   claim bytes.size <= joined(shards).size and joined(shards)[..bytes.size] == bytes
 
   pieces_join(shards[..count], bytes, size)
-  prove shards == shards[..count] + shards[count..]
-  prove joined(shards) == joined(shards[..count]) + joined(shards[count..])
 }
 
 proof fn origin_at(sources: [Stripe], index: Size, home: Home) {
@@ -258,10 +242,5 @@ proof fn origin_at(sources: [Stripe], index: Size, home: Home) {
   claim origins(sources).get(start + home.position) == home
 
   earlier = sources[..sources.size - 1]
-  if index < earlier.size {
-    origin_at(earlier, index, home)
-    prove earlier[..index] == sources[..index]
-  } else {
-    prove start == origins(earlier).size
-  }
+  if index < earlier.size { origin_at(earlier, index, home) }
 }

@@ -296,7 +296,6 @@ proof fn one_term_changes(before: [[u8]], after: [[u8]], position: Size, i: Int)
       byte_at(before, 0, i),
     )
   } else {
-    prove after[1..] == before[1..]
     field.difference_replaces(p_byte(before[1..], i), byte_at(before, 0, i), byte_at(after, 0, i))
     field.difference_replaces(
       field.double(q_byte(before[1..], i)),
@@ -317,7 +316,6 @@ internal proof fn changes_stripe(change: Change, before: [[u8]], after: [[u8]]) 
 
   claim change.turns(stripe_of(before), stripe_of(after))
 
-  makes_stripe(before, size)
   makes_stripe(after, size)
   prove every i in 0..size {
     p_byte(after, i) == p_byte(before, i) ^ change.difference[i]
@@ -337,7 +335,4 @@ internal proof fn is_stripe_of_its_data(whole: [[u8]]) {
   require is_stripe(whole)
 
   claim whole == stripe_of(whole[..width])
-
-  prove whole[width] == stripe_of(whole[..width])[width]
-  prove whole[width + 1] == stripe_of(whole[..width])[width + 1]
 }
