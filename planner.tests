@@ -46,6 +46,15 @@ test "partners are found when they're far apart in the list" {
   expect planned.merges.size == 1000 and planned.merges.all(merge => merge.moves().is_empty())
 }
 
+test "partners are found when the stripes alternate between two sets of drives" {
+  layouts: List<List<Drive>> = [[0, 1, 2, 3, 4, 5], [6, 7, 8, 9, 10, 11]]
+  stripes = stripes_on(List.filled_by(512, id => layouts[id % 2]))
+  usual = Policy { popularity_threshold: 0, max_width: 8 }
+  planned = plan(stripes, each(usual, Policy { ..usual, search_limit: 2 }), 12)
+  expect planned.merges.size == 256 and planned.merges.all(merge => merge.moves().is_empty())
+  expect groups(planned).all(ids => ids.map(id => id % 2).sorted() == [0, 1])
+}
+
 test "a shard that would share a drive moves to the emptiest that works" {
   var stripes = stripes_on([[0, 1, 3, 4], [2, 1, 3, 4], [6, 0, 1]])
   stripes[2].popularity = 99

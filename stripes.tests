@@ -333,6 +333,14 @@ test "a merge with nothing to move reads no data" {
   expect done.data_bytes_read == 0 and archive.drives.traffic.data_read == 0
 }
 
+test "nothing is moved when there are more stripes than the search limit" {
+  var archive = Sample(24, 4, List.filled(512, Size(16))).archive
+  done = archive.carry_out(archive.plan(Policy { popularity_threshold: 0, max_width: 16 }))
+  expect (done.stripes_merged, done.merges, done.shards_moved) == (512, 128, 0)
+  expect (done.bytes_saved, done.bytes_read(), done.parity_bytes_read) == (3072, 4096, 4096)
+  expect archive.stored_bytes() == 9216
+}
+
 test "a merge that's given up saves nothing, but its reads count and a download's don't" {
   var archive = crowded().archive
   archive.run_for(1)

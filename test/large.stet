@@ -1,9 +1,10 @@
 // Merges 255 MiB into stripes of the greatest width, loses two drives and reads it all back. Then
-// it tries three lost drives and a repair, a removal, and overwriting. Unlike the other tests, it's
-// run as a built program.
+// it tries three lost drives and a repair, a removal, overwriting, and a plan for a million
+// stripes. Unlike the other tests, it's run as a built program.
 
 import random
-import stripes { Archive, Policy }
+import stripes { Archive, Layout, Policy, Stripe }
+import ../planner
 
 fn main() {
   // The odd shard size leaves a tail after the last whole vector.
@@ -20,6 +21,7 @@ fn main() {
   salvage_widest()
   narrow_widest()
   overwrite_widest()
+  plan_a_million()
 }
 
 // Each file has a stripe of width 5 to itself, so most outlive the wide stripe that they end up in.
@@ -85,4 +87,13 @@ fn overwrite_widest() {
 
   for drive in [0, 129] { archive.lose_drive(drive) }
   if archive.read(file) != bytes { panic("the file should have its new bytes") }
+}
+
+// The stripes alternate between two sets of drives, so each has a partner that needs no move.
+fn plan_a_million() {
+  layouts = [Layout([0, 1, 2, 3, 4, 5]), Layout([6, 7, 8, 9, 10, 11])]
+  all = List.filled_by(1_000_000, id => Stripe { id, layout: layouts[id % 2], popularity: 0 })
+  plan = planner.plan(all, Policy { popularity_threshold: 0, max_width: 8 }, drive_count: 12)
+  if plan.merges.size != 500_000 { panic("every stripe should have a partner") }
+  if plan.merges.any(merge => not merge.moves().is_empty()) { panic("nothing should move") }
 }
