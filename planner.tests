@@ -157,3 +157,65 @@ test "plans for random stripes keep every rule" (seed: Int) {
   widths.append(eligible.map(stripe => Int(stripe.layout.width())))
   if widths.sorted() is [narrowest, next, ..] { expect narrowest + next > limit }
 }
+
+// Checks each choice of a partner against all the unused stripes of its width, whenever their data
+// is on few enough sets of drives.
+fn check_partners(eligible: [Stripe], merges: [Merge], search_limit: Int) {
+  var unused = copy eligible
+  for merge in merges {
+    var chosen = List<Drive>()
+    for source in merge.sources {
+      width = source.layout.width()
+      rivals = unused.filter(stripe => stripe.layout.width() == width)
+      sets = Set.of(rivals.map(rival => rival.layout.data_drives().sorted()))
+      moves = merge.moves().count(move => chosen.size <= move.position < chosen.size + width)
+      if sets.size <= search_limit {
+        for drives in sets { expect moves <= drives.count(drive => chosen.has(drive)) }
+      }
+
+      chosen.extend(source.layout.data_drives())
+      unused.retain(stripe => stripe.id != source.id)
+    }
+  }
+}
+
+test "within the search limit, no other partner would need fewer moves" (seed: Int) {
+  var rng = random.new(seed)
+  drives = List.filled_by(8 + rng.below(8), drive => Drive(drive))
+  sets = List.filled_by(1 + rng.below(12), _ => rng.sample(drives, 2 + rng.below(2)))
+
+  // The sets take turns, come in runs, or come at random with some of them rare.
+  count = rng.below(80)
+  order = rng.below(3)
+  var stripes = List<Stripe>()
+  for id in 0..count {
+    var layout = copy sets[
+      match order {
+        0 => id % sets.size
+        1 => id * sets.size / count
+        else => rng.below(1 + rng.below(sets.size))
+      }
+    ]
+
+    // Neither the order of the data drives nor the parity's drives make a different set.
+    rng.shuffle(edit layout)
+    layout.append(rng.sample(drives.filter(drive => not layout.has(drive)), 2))
+    stripes.push(Stripe { id, layout: Layout(layout), popularity: rng.below(7) })
+  }
+
+  chosen = Policy { ..policy, max_width: 4 + rng.below(9), search_limit: 1 + rng.below(sets.size) }
+  merges = plan(stripes, chosen, drives.size).merges
+  check_partners(stripes.filter(stripe => stripe.popularity <= 5), merges, chosen.search_limit)
+  expect plan(stripes, chosen, drives.size).merges.map(merge => (merge.sources, merge.layout))
+    == merges.map(merge => (merge.sources, merge.layout))
+}
+
+test "by default, the one good partner is found among 256 sets of drives" {
+  // The wide stripe is taken first, and all the others but one share its drive 0.
+  var layouts = List.filled_by(1020, i => List<Drive>() + [0, 5 + i % 255, 3, 4])
+  best = each(0, 333, 1020)
+  layouts.insert(best, [5, 6, 3, 4])
+  layouts.push([0, 1, 2, 3, 4])
+  merge = plan(stripes_on(layouts), Policy { ..policy, max_width: 5 }, 260).merges[0]
+  expect merge.sources.map(source => source.id) == [1021, best] and merge.moves().is_empty()
+}
