@@ -18,13 +18,15 @@ None.
 12. A removed file is never read again. Once no plan is under way, none of its shards is left on a working drive.
 13. A removal's figures are what really happened on the drives. One that fails changes nothing.
 14. Overwriting changes no other file's bytes, and an overwrite that fails changes nothing.
+15. If the unused stripes of a width have their data on no more different sets of drives than my search limit, the planner never takes one that needs more moves than another of them would.
 
 ## Other rules
 - Popularity is a whole number that the caller sets for each file, such as last month's downloads. A stripe exactly at the threshold counts as cold. The caller sets the greatest width too, and there's no default.
 - A move reads the data shard that it copies, and the report counts those bytes apart from the parity's.
 - The space saved is what the plan has deleted less what it has written, even if that ends up negative. A shard that goes with a lost drive was never deleted, so it isn't counted as saved.
 - Stripes of width 1 are merged by their parity like any others, though that reads twice what encoding afresh would.
-- The planner fills each wide stripe with the widest cold stripes that fit, and among those of one width prefers the one that needs the fewest moves. It's a greedy search, so a better plan may exist. The same input always gives the same plan.
+- The planner fills each wide stripe with the widest cold stripes that fit. It's a greedy search, so a better plan may exist. The same input always gives the same plan.
+- Only stripes that could be merged count toward the search limit's sets of drives, so hot and damaged ones don't.
 - A merged stripe is never wider than the working drives allow, which is their number less two, whatever the policy says.
 - Merged parity goes on drives that held the old parity, unless the stripe's data is on them. A moved shard goes to the emptiest working drive that the stripe doesn't use.
 - A stripe with a shard on a lost drive isn't merged until it's repaired.

@@ -22,7 +22,8 @@ pub data Policy {
   // The most data shards that a merge may put in one stripe.
   max_width: Width,
 
-  // How many stripes are compared for each place in a merge. More take longer, and move less.
+  // If the unused stripes of a width have their data on no more sets of drives than this, the
+  // planner takes one that needs the fewest moves. Otherwise it compares up to this many stripes.
   search_limit: SearchLimit = 256,
 }
 
