@@ -809,7 +809,8 @@ test "a lost file can't be overwritten, but one in its salvaged stripe can" {
   var sample = signatures()
   sample.merge_signatures()
   for drive in [0, 1, 5] { sample.archive.lose_drive(drive) }
-  expect sample.failed_overwrite(1, "resigned") == :damaged_stripes([4])
+  expect sample.failed_overwrite(1, "resigned") == :lost_file(1)
+  expect sample.failed_overwrite(2, "resigned") == :damaged_stripes([4])
   _ = sample.failed_repair()
   expect sample.failed_overwrite(1, "resigned") == :lost_file(1)
   sample.overwrite(2, "resigned")
@@ -827,13 +828,33 @@ test "an overwrite fails for its size before a lost file, and for that before a 
   expect "{Error.wrong_size(8)}" == "the new bytes have to match the file's size, which is 8"
 }
 
-test "a file isn't given up while its stripe waits for drives" {
-  var sample = merged_without([0, 1, 2, 4, 5, 7])
-  expect sample.failed_repair().short_of_drives == [4]
-  expect sample.failed_overwrite(1, "resigned") == :damaged_stripes([4])
+test "a lost file fails as lost while its stripe waits for drives" {
+  var sample = signatures()
+  sample.merge_signatures()
+  for drive in [0, 1, 2, 4, 5, 7] { sample.archive.lose_drive(drive) }
+  expect sample.failed_repair()
+    == Unrepaired { short_of_drives: [4], beyond_repair: [4], lost_files: [0, 1] }
+  expect sample.failed_overwrite(1, "resigned") == :lost_file(1)
+  expect sample.failed_overwrite(1, "short") == :wrong_size(8)
+  expect sample.failed_overwrite(2, "resigned") == :damaged_stripes([4])
+  expect sample.archive.stored_bytes() == 20
+
   _ = sample.archive.add_drive()
   _ = sample.failed_repair()
   expect sample.failed_overwrite(1, "resigned") == :lost_file(1)
+  sample.overwrite(2, "resigned")
+  expect sample.archive.stored_bytes() == 28
+}
+
+test "a file whose lost pieces can be rebuilt is overwritten after a repair" {
+  var sample = signatures()
+  sample.merge_signatures()
+  for drive in [5, 6] { sample.archive.lose_drive(drive) }
+  expect sample.archive.read(1) == "file1-v1".bytes
+  expect sample.failed_overwrite(1, "resigned") == :damaged_stripes([4])
+  sample.archive.repair()
+  sample.overwrite(1, "resigned")
+  expect sample.survives_any_two_losses()
 }
 
 test "an overwrite reads and writes only the file's own shards and their parity" {
