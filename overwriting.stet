@@ -9,6 +9,9 @@ pub fn Archive.overwrite(edit self, file: FileId, bytes: [u8]) fails Error {
   claim if fails failure { (old self).is_first_refusal(failure, file, bytes.size) }
   claim if succeeds { @contents(file) == bytes } else { identical(self, old self) }
 
+  // It never asks for a repair that can't bring the file back.
+  claim if fails :damaged_stripes(_) { (old self).can_read(file) }
+
   // It changes no other file, and costs none.
   claim every other: FileId {
     other == file or @contents(other) == (old self).contents(other)
@@ -166,13 +169,11 @@ fn update_shard(edit drives: Drives, address: Address, position: Size, change: C
   drives.rewrite(address, shard)
 }
 
-// Whether this is a file of this size, which isn't removed or lost, and whose stripes are all
-// whole.
+// Whether this is a file of this size, which can be read, and whose stripes are all whole.
 pub spec fn Archive.can_overwrite(self, file: FileId, size: Int) -> Bool {
   @files.get(file) is some(found)
-    and not found.is_removed
     and found.size == size
-    and not @has_given_up(file)
+    and @can_read(file)
     and every id: Int { not @is_damaged_stripe_of(file, id) }
 }
 
@@ -181,7 +182,7 @@ spec fn Archive.is_first_refusal(self, failure: Error, file: FileId, size: Int) 
   found = @files.get(file) else return failure == :unknown_file(file)
   if found.is_removed { return failure == :removed_file(file) }
   if found.size != size { return failure == :wrong_size(found.size) }
-  if @has_given_up(file) { return failure == :lost_file(file) }
+  if not @can_read(file) { return failure == :lost_file(file) }
   failure is :damaged_stripes(ids)
     and (every i in 1..ids.size { ids[i - 1] < ids[i] })
     and every id: Int { ids.has(id) == @is_damaged_stripe_of(file, id) }

@@ -1149,21 +1149,19 @@ test "a file can be removed at any step of a merge that needs its stripe" {
   expect sample.archive.is_tidy() and sample.survives_any_two_losses()
 }
 
-// How an overwrite should fail, by a search of every stripe. A file has been given up if some of
-// its pieces are in none.
+// How an overwrite should fail, by reading the file and searching every stripe.
 fn Sample.plain_overwrite_failure(self, file: FileId, size: Size) -> Error? {
   bytes = @files.get(file) else return :unknown_file(file)
   if @removed.has(file) { return :removed_file(file) }
   if size != bytes.size { return :wrong_size(bytes.size) }
+  if not @readable_without([]).has(file) { return :lost_file(file) }
 
-  var pieces = 0, damaged = List<Int>()
+  var damaged = List<Int>()
   for stripe in @archive.stripes() {
-    here = @archive.catalog[stripe.id].pieces.count(piece => piece.file == file)
-    pieces += here
-    if here > 0 and @archive.shards_lost(stripe) > 0 { damaged.push(stripe.id) }
+    is_here = @archive.catalog[stripe.id].pieces.any(piece => piece.file == file)
+    if is_here and @archive.shards_lost(stripe) > 0 { damaged.push(stripe.id) }
   }
 
-  if 4 * pieces < size { return :lost_file(file) }
   if damaged.is_empty() { none } else { :damaged_stripes(damaged.sorted()) }
 }
 
@@ -1190,8 +1188,11 @@ test "an overwrite names each damaged stripe once, in the order of their ids" {
   var sample = Sample(6, 2, [20])
   _ = sample.archive.carry_out(sample.archive.plan(Policy { ..policy, max_width: 4 }))
   expect not sample.archive.files[0].stripe_ids().is_sorted()
-  for drive in 0..6 { sample.archive.lose_drive(drive) }
+  common = sample.archive.catalog[2].layout.drives[0]
+  sample.archive.lose_drive(common)
   expect sample.failed_overwrite(0, "x".repeat(20)) == :damaged_stripes([2, 3])
+  for drive in 0..6 { sample.archive.lose_drive(drive) }
+  expect sample.failed_overwrite(0, "x".repeat(20)) == :lost_file(0)
 }
 
 // Takes one step of a plan, and checks the rules that are about single steps.
