@@ -19,6 +19,7 @@ None.
 13. A removal's figures are what really happened on the drives. One that fails changes nothing.
 14. Overwriting changes no other file's bytes, and an overwrite that fails changes nothing.
 15. If the unused stripes of a width have their data on no more different sets of drives than my search limit, the planner never takes one that needs more moves than another of them would.
+16. An overwrite tells me to repair first only for a file that I can still read.
 
 ## Other rules
 - Popularity is a whole number that the caller sets for each file, such as last month's downloads. A stripe exactly at the threshold counts as cold. The caller sets the greatest width too, and there's no default.
@@ -43,4 +44,3 @@ None.
 - A removed file's popularity counts for no stripe, and no repair lists it as lost.
 - If `trim` is given shards of the wrong size and would also leave none, it fails for the width.
 - An overwrite neither gives a merge up nor sets it back. It brings the copies and the parity that the merge has already written up to date, so the plan's steps and report are what they'd have been without it.
-- A repair gives a file up when it salvages a stripe in which the file lost a piece. While that stripe is still waiting for drives, overwriting the file names the stripe, even though the repair listed the file as lost.

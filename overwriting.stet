@@ -49,11 +49,19 @@ fn Archive.check_overwrite(self, file: FileId, size: Size) fails Error {
 
   @check_file(file)
   if size != @files[file].size { fail :wrong_size(@files[file].size) }
-  if @files[file].homes.any(home => home is none) { fail :lost_file(file) }
+  if not @files[file].homes.all(place => @can_reach(place)) { fail :lost_file(file) }
 
   ids = @stripes_holding(Set.of([file]))
   damaged = ids.filter(id => not @drives.are_working(@catalog[id].layout.drives))
   if not damaged.is_empty() { fail :damaged_stripes(damaged) }
+}
+
+// Whether a piece is on a working drive or can be rebuilt. This reads no shard.
+fn Archive.can_reach(self, place: Home?) -> Bool {
+  home = place else return false
+  layout = @catalog[home.stripe].layout
+  @drives.is_working(layout.drives[home.position])
+    or layout.drives.count(drive => not @drives.is_working(drive)) <= 2
 }
 
 fn Archive.overwrite_piece(edit self, piece: Piece, shard: [u8]) {
