@@ -57,7 +57,12 @@ pub fn Archive.carry_out(edit self, plan: Plan) -> Report fails Busy {
 }
 
 // What the latest plan has saved and cost so far.
-pub fn Archive.report(self) -> Report { @run.report }
+pub fn Archive.report(self) -> Report {
+  // A caller may look after every step, so this can't copy a list that grows with the plan.
+  claim never allocates
+
+  @run.report
+}
 
 // Begins a plan, for `step` to carry out. The archive can be used as usual between steps.
 pub fn Archive.start(edit self, plan: Plan) fails Busy {

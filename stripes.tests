@@ -352,6 +352,23 @@ test "a merge that's given up saves nothing, but its reads count and a download'
     == Report { skipped: [skipped], data_bytes_read: 4, shards_moved: 1, bytes_written: 4 }
 }
 
+test "a report that's kept doesn't change with later steps or plans" {
+  var archive = Sample(12, 2, List.filled(9, Size(8))).archive
+  archive.run_for(0)
+  for merge in [0, 2] {
+    archive.set_popularity(archive.run.jobs[merge].merge.sources[0].id, 6)
+  }
+
+  for _ in 0..each(0..12) { _ = archive.step() }
+  twin = copy archive
+  kept = copy archive.report()
+  _ = archive.remaining_steps()
+  expect (archive.report().merges, archive.report().skipped.size) == (1, 2)
+  expect kept == twin.report()
+  archive.run_for(0)
+  expect kept == twin.report()
+}
+
 test "space is saved only as the old shards are deleted" {
   var archive = crowded().archive, saved = List<Int>()
   archive.run_for(0)
