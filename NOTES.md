@@ -20,11 +20,13 @@ None.
 14. Overwriting changes no other file's bytes, and an overwrite that fails changes nothing.
 15. If the unused stripes of a width have their data on no more different sets of drives than my search limit, the planner never takes one that needs more moves than another of them would.
 16. An overwrite tells me to repair first only for a file that I can still read.
+17. A report that I've kept never changes with later steps.
 
 ## Other rules
 - Popularity is a whole number that the caller sets for each file, such as last month's downloads. A stripe exactly at the threshold counts as cold. The caller sets the greatest width too, and there's no default.
 - A move reads the data shard that it copies, and the report counts those bytes apart from the parity's.
 - The space saved is what the plan has deleted less what it has written, even if that ends up negative. A shard that goes with a lost drive was never deleted, so it isn't counted as saved.
+- Looking at the report takes no longer as more merges are given up, however my program is run.
 - Stripes of width 1 are merged by their parity like any others, though that reads twice what encoding afresh would.
 - The planner fills each wide stripe with the widest cold stripes that fit. It's a greedy search, so a better plan may exist. The same input always gives the same plan.
 - Only stripes that could be merged count toward the search limit's sets of drives, so hot and damaged ones don't.

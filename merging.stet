@@ -56,8 +56,8 @@ pub fn Archive.carry_out(edit self, plan: Plan) -> Report fails Busy {
   @report()
 }
 
-// What the latest plan has saved and cost so far.
-pub fn Archive.report(self) -> Report {
+// What the latest plan has saved and cost so far. To keep or change it, write `copy` first.
+pub fn Archive.report(self) -> read Report {
   // A caller may look after every step, so this can't copy a list that grows with the plan.
   claim never allocates
 

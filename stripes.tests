@@ -933,7 +933,7 @@ test "a merge that can no longer commit doesn't get in an overwrite's way" {
 
 // What the report should say after a step, going by how the drives and the stripes have changed.
 fn expected_report(before: Archive, after: Archive, step: Step?) -> Report {
-  var expected = before.report()
+  var expected = copy before.report()
   (was, now) = (before.drives.traffic, after.drives.traffic)
   expected.bytes_saved += before.stored_bytes() - after.stored_bytes()
   expected.parity_bytes_read += now.parity_read - was.parity_read
