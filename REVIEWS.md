@@ -1,5 +1,7 @@
 # Reviews
 
+The owner has answered all six questions below. Numbers 1, 5 and 6 were faults, and have been fixed. Numbers 2, 3 and 4 need no change.
+
 ## Review of 5ce895d, after overwriting was added
 
 No bug found.
