@@ -105,6 +105,17 @@ test "a refused trim changes nothing" {
   expect parity == whole
 }
 
+test "a trim fails for the width before the sizes" {
+  whole = encode(["ab", "cd"])
+  var parity = copy whole
+  expect parity.trim(["abc"], ["cd"]) fails refusal
+    and "{refusal}" == "a stripe needs 1 to 255 data shards, and not 0"
+  expect parity == whole
+  expect parity.trim(["abc"], []) fails refusal
+    and "{refusal}" == "the shards of a stripe have to be the same size"
+  expect parity == whole
+}
+
 fn check_trim(shards: [List<u8>], start: Size, end: Size) {
   var parity = encoded(shards)
   parity.trim(shards[..start].map(shard => shard[..]), shards[end..].map(shard => shard[..]))
@@ -182,4 +193,9 @@ test "a stripe that can't be rebuilt is refused" {
   expect rebuilt(with_parity([[1], [2]]), [0, 1, 3]) fails :too_many_lost(3)
   expect rebuilt([[1], [2], [3], [4, 5]], [0]) fails :unequal_sizes
   expect rebuilt([[1], [2]], [0]) fails :bad_width(0)
+}
+
+test "a refused rebuild says how many shards are lost" {
+  expect rebuilt(with_parity([[1], [2]]), [0, 1, 2]) fails refusal
+    and "{refusal}" == "3 shards of a stripe are lost, and only 2 can be rebuilt"
 }

@@ -55,6 +55,17 @@ test "partners are found when the stripes alternate between two sets of drives" 
   expect groups(planned).all(ids => ids.map(id => id % 2).sorted() == [0, 1])
 }
 
+test "hot and damaged stripes don't count toward the search limit" {
+  layouts: List<List<Drive>> = [[0, 1, 2, 3, 4, 5], [6, 7, 8, 9, 10, 11]]
+  cold = stripes_on(List.filled_by(512, id => layouts[id % 2]))
+  hot = Stripe { id: 512, layout: Layout([0, 1, 6, 7, 4, 5]), popularity: 1 }
+  damaged = Stripe { id: 513, layout: Layout([2, 3, 8, 9, 4, 12]), popularity: 0 }
+  two_sets = Policy { popularity_threshold: 0, max_width: 8, search_limit: 2 }
+  planned = plan(cold + [hot, damaged], two_sets, 13, [12])
+  expect planned.merges.size == 256 and planned.merges.all(merge => merge.moves().is_empty())
+  expect groups(planned).all(ids => not ids.has(512) and not ids.has(513))
+}
+
 test "a shard that would share a drive moves to the emptiest that works" {
   var stripes = stripes_on([[0, 1, 3, 4], [2, 1, 3, 4], [6, 0, 1]])
   stripes[2].popularity = 99
@@ -86,6 +97,12 @@ test "an impossible description is refused" {
   expect plan(stripes + stripes, policy, 3) fails :repeated_stripe(0)
   expect plan(stripes, policy, 2) fails :unknown_drive(2)
   expect plan(stripes, policy, 3, [3]) fails :unknown_drive(3)
+}
+
+test "a refusal names the id that's repeated" {
+  stripe = Stripe { id: 7, layout: Layout([0, 1, 2]), popularity: 0 }
+  expect plan([stripe, stripe], Policy { ..policy, popularity_threshold: 0 }, 3) fails refusal
+    and "{refusal}" == "two stripes have the id 7"
 }
 
 // Checks that each merge uses the emptiest drives that it could, once those before it are done.

@@ -96,6 +96,15 @@ test "unknown files and drives are refused" {
   expect archive.lose_drive(3) fails :unknown_drive(3)
 }
 
+test "an archive with no drives holds only empty files, and its refusals say why" {
+  var archive = Archive(0, 4)
+  expect archive.add("x", 4, 0) fails refusal and "{refusal}" == "the stripe needs 3 working drives"
+  expect archive.add("", 4, 0) == 0
+  expect archive.read(0).is_empty() and archive.stored_bytes() == 0
+  expect archive.read(1) fails refusal and "{refusal}" == "there's no file 1"
+  expect archive.lose_drive(0) fails refusal and "{refusal}" == "there's no drive 0"
+}
+
 test "after a repair, any two more drives can be lost" {
   var sample = Sample(7, 3, [29, 5, 12])
   before = sample.archive.stored_bytes()
@@ -301,6 +310,19 @@ test "a plan can't be carried out twice, or on top of another" {
   expect archive.remaining_steps() == [:skipped(:stripe_changed)]
 }
 
+test "a plan that's under way goes on after carry_out is refused" {
+  var archive = signatures().archive
+  plan = archive.plan(wide_policy)
+  archive.start(plan)
+  for _ in 0..2 { expect archive.step() is not none }
+  expect archive.carry_out(plan) fails busy
+    and "{busy}" == "the archive hasn't finished its last plan"
+  expect archive.stored_bytes() == 76
+  expect "{archive.report()}".lines()[1] == "saved -12 bytes by reading 36"
+  expect archive.remaining_steps().size == 10
+  expect archive.stored_bytes() == 40 and archive.report().bytes_saved == 24
+}
+
 test "merged stripes can be merged again, up to the widest that there can be" {
   var sample = Sample(257, 3, [1020])
   for max_width in [6, 50, 255] {
@@ -331,6 +353,15 @@ test "a merge with nothing to move reads no data" {
   done = archive.carry_out(archive.plan(policy))
   expect done.merges == 1 and done.parity_bytes_read == 24
   expect done.data_bytes_read == 0 and archive.drives.traffic.data_read == 0
+}
+
+test "stripes of width 1 are merged by their parity, though it's twice their data" {
+  var archive = Sample(12, 1, [4, 4, 4, 4]).archive
+  expect archive.stored_bytes() == 48
+  done = archive.carry_out(archive.plan(Policy { popularity_threshold: 0, max_width: 4 }))
+  expect (done.stripes_merged, done.merges, done.shards_moved) == (4, 1, 0)
+  expect (done.bytes_saved, done.bytes_read(), done.parity_bytes_read) == (24, 32, 32)
+  expect done.data_bytes_merged == 16 and archive.stored_bytes() == 24
 }
 
 test "nothing is moved when there are more stripes than the search limit" {
@@ -929,6 +960,27 @@ test "a merge that can no longer commit doesn't get in an overwrite's way" {
   expect sample.archive.remaining_steps()[0] is :skipped(_)
   sample.archive.repair()
   expect sample.archive.is_tidy() and sample.survives_any_two_losses()
+}
+
+test "a copy that's taken during a merge is overwritten apart from the original" {
+  var original = signatures().archive
+  original.start(original.plan(wide_policy))
+  for _ in 0..2 { expect original.step() is not none }
+  var twin = copy original
+  twin.overwrite(3, "resigned")
+  _ = twin.remaining_steps()
+  expect twin.stored_bytes() == 40 and original.stored_bytes() == 76
+
+  _ = original.remaining_steps()
+  for drive in [3, 8] {
+    twin.lose_drive(drive)
+    original.lose_drive(drive)
+  }
+
+  expect twin.read(3) == "resigned".bytes and original.read(3) == "file3-v1".bytes
+  original.lose_drive(7)
+  expect original.read(3) fails lost
+    and "{lost}" == "part of file 3 is in a stripe that has lost more than two shards"
 }
 
 // What the report should say after a step, going by how the drives and the stripes have changed.
