@@ -33,6 +33,7 @@ Merging:
 - Looking at the report takes no longer as more merges are given up, however my program is run.
 
 Repairing:
+- Once a merge has committed, a repair doesn't use the old parity that waits to be deleted, even where that could save a file.
 - A stripe is salvaged however popular it is. The new stripe has a new id, and all of the surviving data shards in their old order, even a lost file's. Any of the old parity that survived is deleted. If no data shard survives, there's no new stripe.
 - A salvaged stripe's new parity goes on the two emptiest working drives that hold none of its data. If there aren't two, the old stripe stays just as it is, and each later repair tries again and lists its lost files again.
 - The text of a repair's failure says how many files are lost, if there are any.
