@@ -15,11 +15,18 @@ fn Sample.new(drive_count: Size, width: Width, sizes: [Size]) -> Sample {
 }
 
 fn Sample.add(edit self, size: Size, width: Width, popularity: Int) {
-  var rng = random.new(@files.size)
-  bytes = rng.bytes(size)
+  @add_bytes(random_bytes(@files.size, size), width, popularity)
+}
+
+fn Sample.add_bytes(edit self, bytes: [u8], width: Width, popularity: Int) {
   file = @archive.add(bytes, width, popularity)
   expect file == @files.size
   @files.push(bytes)
+}
+
+fn random_bytes(seed: Int, size: Size) -> List<u8> {
+  var rng = random.new(seed)
+  rng.bytes(size)
 }
 
 // The files that can be read after losing these drives too. A read is never allowed to be wrong.
@@ -55,6 +62,13 @@ fn Sample.survives_any_two_losses(self) -> Bool {
   }
 
   true
+}
+
+// Checks that the stripes and the files are as they were, and that the drives have done no work.
+fn Sample.check_unchanged_since(self, before: Sample) {
+  expect @archive.stripes() == before.archive.stripes()
+  expect @archive.drives.traffic == before.archive.drives.traffic
+  expect @readable_without([]) == before.readable_without([])
 }
 
 fn Archive.widths(self) -> List<Int> {
@@ -170,8 +184,8 @@ fn crowded() -> Sample {
 }
 
 // Starts a plan, and takes this many of its steps.
-fn Archive.run_for(edit self, steps: Int) {
-  @start(@plan(policy))
+fn Archive.run_for(edit self, steps: Int, chosen: Policy = policy) {
+  @start(@plan(chosen))
   for _ in 0..steps { expect @step() is not none }
 }
 
@@ -311,10 +325,9 @@ test "a plan can't be carried out twice, or on top of another" {
 }
 
 test "a plan that's under way goes on after carry_out is refused" {
-  var archive = signatures().archive
+  var archive = four_files(signatures).archive
   plan = archive.plan(wide_policy)
-  archive.start(plan)
-  for _ in 0..2 { expect archive.step() is not none }
+  archive.run_for(2, wide_policy)
   expect archive.carry_out(plan) fails busy
     and "{busy}" == "the archive hasn't finished its last plan"
   expect archive.stored_bytes() == 76
@@ -445,15 +458,30 @@ test "a report adds up all the merges of its own plan, and no others" {
 
 const wide_policy = Policy { popularity_threshold: 0, max_width: 8 }
 
-// Four files that were merged into stripe 4, which then lost these drives.
+const random_contents = List.filled_by(4, file => random_bytes(file, 8))
+const signatures = List.filled_by(4, file => "file{file}-v1".into_bytes())
+
+// Four files of 8 bytes on 12 drives, each in a stripe of width 2.
+fn four_files(contents: [List<u8>] = random_contents) -> Sample {
+  var sample = Sample(12, 2, [])
+  for bytes in contents { sample.add_bytes(bytes, 2, 0) }
+  sample
+}
+
+// The four files, merged into stripe 4, which then lost these drives.
 fn merged_without(lost: [Drive]) -> Sample {
-  var sample = Sample(12, 2, [8, 8, 8, 8])
+  var sample = four_files()
   _ = sample.archive.carry_out(sample.archive.plan(wide_policy))
-  [wide] = sample.archive.stripes() else panic("one merge takes every stripe")
-  expect wide.id == 4 and wide.layout.drives == [0, 1, 5, 6, 10, 11, 3, 8, 7, 4]
-  expect sample.archive.stored_bytes() == 40
+  expect sample.has_merged_four_files()
   for drive in lost { sample.archive.lose_drive(drive) }
   sample
+}
+
+fn Sample.has_merged_four_files(self) -> Bool {
+  done = @archive.report()
+  @archive.layouts() == [(4, [0, 1, 5, 6, 10, 11, 3, 8, 7, 4])]
+    and @archive.stored_bytes() == 40
+    and (done.bytes_saved, done.bytes_read()) == (24, 36)
 }
 
 // Returns a repair's failure, and notes the files that it lists as lost.
@@ -529,8 +557,8 @@ test "a merged stripe that loses only two shards is rebuilt, and keeps its id" {
 }
 
 test "a merge is given up if one of its stripes is salvaged" {
-  var sample = Sample(12, 2, [8, 8, 8, 8])
-  sample.archive.start(sample.archive.plan(wide_policy))
+  var sample = four_files()
+  sample.archive.run_for(0, wide_policy)
   expect sample.archive.step() is some(:moved(_)) and sample.archive.step() == :wrote_parity
   for drive in [4, 5, 7] { sample.archive.lose_drive(drive) }
   expect sample.failed_repair() == Unrepaired { beyond_repair: [1], lost_files: [1] }
@@ -603,9 +631,7 @@ fn Sample.remove(edit self, files: [FileId]) -> Removal {
 fn Sample.failed_removal(edit self, files: [FileId]) -> Error {
   before = copy self
   _ = @archive.remove(files) catch failure {
-    expect @archive.stripes() == before.archive.stripes()
-    expect @archive.drives.traffic == before.archive.drives.traffic
-    expect @readable_without([]) == before.readable_without([])
+    @check_unchanged_since(before)
     _ = @archive.preview_removal(files) catch previewed {
       expect previewed == failure
       return failure
@@ -708,8 +734,8 @@ test "a repair doesn't list a lost file that was removed" {
 }
 
 test "a merge is given up if one of its stripes is dropped" {
-  var sample = Sample(12, 2, [8, 8, 8, 8])
-  sample.archive.start(sample.archive.plan(wide_policy))
+  var sample = four_files()
+  sample.archive.run_for(0, wide_policy)
   expect sample.archive.step() is some(:moved(_)) and sample.archive.step() == :wrote_parity
   expect sample.archive.stored_bytes() == 76
   expect sample.remove([3]) == Removal { stripes_dropped: 1, bytes_freed: 16 }
@@ -718,9 +744,8 @@ test "a merge is given up if one of its stripes is dropped" {
 }
 
 test "a merged stripe can be narrowed before its plan has deleted the old shards" {
-  var sample = Sample(12, 2, [8, 8, 8, 8])
-  sample.archive.start(sample.archive.plan(wide_policy))
-  for _ in 0..2 { _ = sample.archive.step() }
+  var sample = four_files()
+  sample.archive.run_for(2, wide_policy)
   expect sample.archive.step() == :committed(4)
   expect sample.remove([3])
     is Removal { stripes_dropped: 0, stripes_narrowed: 1, bytes_freed: 8, .. }
@@ -755,59 +780,34 @@ fn Sample.overwrite(edit self, file: FileId, bytes: [u8]) {
 fn Sample.failed_overwrite(edit self, file: FileId, bytes: [u8]) -> Error {
   before = copy self
   @archive.overwrite(file, bytes) catch failure {
-    expect @archive.stripes() == before.archive.stripes()
-    expect @archive.drives.traffic == before.archive.drives.traffic
-    expect @readable_without([]) == before.readable_without([])
+    @check_unchanged_since(before)
     return failure
   }
 
   panic("the overwrite should have failed")
 }
 
-// Four files of 8 bytes, each in a stripe of width 2.
-fn signatures() -> Sample {
-  var sample = Sample(12, 2, [])
-  for file in 0..4 {
-    sample.files.push("file{file}-v1".into_bytes())
-    expect sample.archive.add(sample.files[file], 2, 0) == file
-  }
-
-  sample
-}
-
-fn Sample.merge_signatures(edit self) {
-  _ = @archive.carry_out(@archive.plan(wide_policy))
-  expect @has_merged_signatures()
-}
-
-fn Sample.has_merged_signatures(self) -> Bool {
-  done = @archive.report()
-  @archive.layouts() == [(4, [0, 1, 5, 6, 10, 11, 3, 8, 7, 4])]
-    and @archive.stored_bytes() == 40
-    and (done.bytes_saved, done.bytes_read()) == (24, 36)
-}
-
 test "a file is overwritten in a stripe of its own" {
-  var sample = signatures()
+  var sample = four_files()
   sample.overwrite(1, "resigned")
   expect sample.archive.read(1) == "resigned".bytes and sample.archive.stored_bytes() == 64
   expect sample.survives_any_two_losses()
 }
 
 test "an overwritten file is merged like any other" {
-  var sample = signatures()
+  var sample = four_files()
   sample.overwrite(3, "resigned")
-  sample.merge_signatures()
+  _ = sample.archive.carry_out(sample.archive.plan(wide_policy))
+  expect sample.has_merged_four_files()
   for drive in [3, 8] { sample.archive.lose_drive(drive) }
   expect sample.archive.read(3) == "resigned".bytes
 }
 
 test "a hot file is overwritten in a stripe that it shares, again and again" {
-  var sample = signatures()
-  sample.merge_signatures()
+  var sample = merged_without([])
   sample.archive.set_popularity(2, 100)
   for bytes in ["resigned", "new-key!", "new-key!"] { sample.overwrite(2, bytes) }
-  expect sample.has_merged_signatures() and sample.archive.stripes()[0].popularity == 100
+  expect sample.has_merged_four_files() and sample.archive.stripes()[0].popularity == 100
   expect sample.archive.read(2) == "new-key!".bytes and sample.survives_any_two_losses()
 }
 
@@ -830,20 +830,17 @@ test "an overwrite needs the file's own size, without its padding" {
 }
 
 test "a stripe with a lost drive has to be repaired before an overwrite" {
-  var sample = signatures()
-  sample.merge_signatures()
-  sample.archive.lose_drive(4)
+  var sample = merged_without([4])
   expect sample.failed_overwrite(0, "resigned") == :damaged_stripes([4])
   expect sample.failed_overwrite(0, "short") == :wrong_size(8)
-  expect sample.archive.read(0) == "file0-v1".bytes and sample.archive.stored_bytes() == 36
+  expect sample.archive.read(0) == random_contents[0] and sample.archive.stored_bytes() == 36
   sample.archive.repair()
   sample.overwrite(0, "resigned")
   expect sample.archive.stored_bytes() == 40 and sample.survives_any_two_losses()
 }
 
 test "a removed file can't be overwritten, but one in its narrowed stripe can" {
-  var sample = signatures()
-  sample.merge_signatures()
+  var sample = merged_without([])
   _ = sample.remove([0])
   for bytes in ["resigned", ""] { expect sample.failed_overwrite(0, bytes) == :removed_file(0) }
   expect sample.failed_overwrite(9, "resigned") == :unknown_file(9)
@@ -854,9 +851,7 @@ test "a removed file can't be overwritten, but one in its narrowed stripe can" {
 }
 
 test "a lost file can't be overwritten, but one in its salvaged stripe can" {
-  var sample = signatures()
-  sample.merge_signatures()
-  for drive in [0, 1, 5] { sample.archive.lose_drive(drive) }
+  var sample = merged_without([0, 1, 5])
   expect sample.failed_overwrite(1, "resigned") == :lost_file(1)
   expect sample.failed_overwrite(2, "resigned") == :damaged_stripes([4])
   _ = sample.failed_repair()
@@ -877,9 +872,7 @@ test "an overwrite fails for its size before a lost file, and for that before a 
 }
 
 test "a lost file fails as lost while its stripe waits for drives" {
-  var sample = signatures()
-  sample.merge_signatures()
-  for drive in [0, 1, 2, 4, 5, 7] { sample.archive.lose_drive(drive) }
+  var sample = merged_without([0, 1, 2, 4, 5, 7])
   expect sample.failed_repair()
     == Unrepaired { short_of_drives: [4], beyond_repair: [4], lost_files: [0, 1] }
   expect sample.failed_overwrite(1, "resigned") == :lost_file(1)
@@ -895,10 +888,8 @@ test "a lost file fails as lost while its stripe waits for drives" {
 }
 
 test "a file whose lost pieces can be rebuilt is overwritten after a repair" {
-  var sample = signatures()
-  sample.merge_signatures()
-  for drive in [5, 6] { sample.archive.lose_drive(drive) }
-  expect sample.archive.read(1) == "file1-v1".bytes
+  var sample = merged_without([5, 6])
+  expect sample.archive.read(1) == random_contents[1]
   expect sample.failed_overwrite(1, "resigned") == :damaged_stripes([4])
   sample.archive.repair()
   sample.overwrite(1, "resigned")
@@ -916,32 +907,30 @@ test "an overwrite reads and writes only the file's own shards and their parity"
 }
 
 test "a file can be overwritten at any step of a merge, which then goes on as before" {
-  var sample = signatures()
-  sample.archive.start(sample.archive.plan(wide_policy))
-  for _ in 0..each(0..=12) { expect sample.archive.step() is not none }
+  var sample = four_files()
+  sample.archive.run_for(each(0..=12), wide_policy)
   var undisturbed = copy sample.archive
   sample.overwrite(each(0..4), "resigned")
   expect sample.survives_any_two_losses()
   expect sample.archive.remaining_steps() == undisturbed.remaining_steps()
-  expect sample.has_merged_signatures() and sample.survives_any_two_losses()
+  expect sample.has_merged_four_files() and sample.survives_any_two_losses()
 }
 
 test "a plan ends even if every file is overwritten after every step" {
-  var sample = signatures(), rng = random.new(1)
-  sample.archive.start(sample.archive.plan(wide_policy))
+  var sample = four_files(), rng = random.new(1)
+  sample.archive.run_for(0, wide_policy)
   for _ in 0..12 {
     expect sample.archive.step() is not none
     for file in 0..4 { sample.overwrite(file, rng.bytes(8)) }
   }
 
   expect sample.archive.step() is none
-  expect sample.has_merged_signatures() and sample.survives_any_two_losses()
+  expect sample.has_merged_four_files() and sample.survives_any_two_losses()
 }
 
 test "a merge has the new bytes of a file that was only hot while it was overwritten" {
-  var sample = signatures()
-  sample.archive.start(sample.archive.plan(wide_policy))
-  for _ in 0..2 { _ = sample.archive.step() }
+  var sample = four_files()
+  sample.archive.run_for(2, wide_policy)
   sample.archive.set_popularity(3, 100)
   sample.overwrite(3, "resigned")
   sample.archive.set_popularity(3, 0)
@@ -949,9 +938,8 @@ test "a merge has the new bytes of a file that was only hot while it was overwri
 }
 
 test "a merge that can no longer commit doesn't get in an overwrite's way" {
-  var sample = signatures()
-  sample.archive.start(sample.archive.plan(wide_policy))
-  for _ in 0..2 { _ = sample.archive.step() }
+  var sample = four_files()
+  sample.archive.run_for(2, wide_policy)
 
   // These drives have the merge's copy, P and Q, and nothing of file 3's own stripe.
   lost: Drive? = each(8, 7, 4, none)
@@ -963,9 +951,8 @@ test "a merge that can no longer commit doesn't get in an overwrite's way" {
 }
 
 test "a copy that's taken during a merge is overwritten apart from the original" {
-  var original = signatures().archive
-  original.start(original.plan(wide_policy))
-  for _ in 0..2 { expect original.step() is not none }
+  var original = four_files(signatures).archive
+  original.run_for(2, wide_policy)
   var twin = copy original
   twin.overwrite(3, "resigned")
   _ = twin.remaining_steps()
