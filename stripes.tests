@@ -1276,88 +1276,119 @@ fn Sample.checked_step(edit self, popularities: [Int]) {
 
 test "the rules hold whatever happens between steps" (seed: Int) {
   set_time_limit(120s)
-  check_random_run(seed, losses_at_once: 1)
+  check_random_run(seed, losses_at_once: 1, left_out: [:remove, :overwrite])
 }
 
 test "the rules hold when drives are lost three at a time" (seed: Int) {
   set_time_limit(120s)
-  check_random_run(seed, losses_at_once: 3)
+  check_random_run(seed, losses_at_once: 3, left_out: [:remove, :overwrite])
 }
 
 test "the rules hold when files are removed along the way" (seed: Int) {
   set_time_limit(120s)
-  for losses_at_once in 0..=3 { check_random_run(seed, losses_at_once, removes_files: true) }
+  for losses_at_once in 0..=3 {
+    check_random_run(seed, losses_at_once, left_out: [:overwrite])
+  }
 }
 
 test "the rules hold when files are overwritten along the way" (seed: Int) {
   set_time_limit(120s)
-  for losses_at_once in 0..=3 {
-    check_random_run(seed, losses_at_once, removes_files: true, overwrites_files: true)
-  }
+  for losses_at_once in 0..=3 { check_random_run(seed, losses_at_once, left_out: []) }
 }
 
-fn check_random_run(
-  seed: Int,
-  losses_at_once: Size,
-  removes_files: Bool = false,
-  overwrites_files: Bool = false,
-) {
-  var rng = random.new(seed), sample = Sample(6 + rng.below(6), 1, [])
-  var popularities = List<Int>(), losses_since_repair = 0
-  for _ in 0..6 {
-    popularities.push(rng.below(7))
-    sample.add(rng.below(20), 1 + rng.below(3), popularities[popularities.size - 1])
-  }
+// What can happen in a random run. Each action is drawn in proportion to its weight.
+table Action     | weight: Size {
+  step           | 13
+  plan           | 2
+  start          | 3
+  add_file       | 1
+  set_popularity | 2
+  lose_drives    | 1
+  add_drives     | 1
+  repair         | 1
+  remove         | 2
+  overwrite      | 8
+}
+
+type RandomRun {
+  sample: Sample,
+  popularities: List<Int>,
 
   // A plan may be started long after it was made.
-  var plan = sample.archive.plan(policy)
-  sample.archive.start(plan)
-  for _ in 0..80 {
-    match rng.below(if removes_files { 26 } else { 24 }) {
-      0 => {
-        for _ in 0..losses_at_once {
-          sample.archive.lose_drive(rng.below(sample.archive.drives.count()))
-        }
+  plan: Plan,
 
-        losses_since_repair += losses_at_once
-      }
-      1 => if sample.checked_repair().short_of_drives.is_empty() { losses_since_repair = 0 }
-      2 => for _ in 0..losses_at_once { _ = sample.archive.add_drive() }
-      3 | 4 => {
-        file = rng.below(popularities.size)
-        popularities[file] = rng.below(8)
-        if sample.removed.has(file) {
-          expect sample.archive.set_popularity(file, popularities[file]) fails :removed_file(_)
-        } else {
-          sample.archive.set_popularity(file, popularities[file])
-        }
-      }
-      5 | 6 => plan = sample.checked_plan(2 + rng.below(9), popularities)
-      7 | 8 | 9 => {
-        sample.archive.start(plan) catch Busy {} { continue }
-        expect sample.archive.report() == Report {}
-      }
-      10 => {
-        sample.add(rng.below(20), 1 + rng.below(3), 0) catch :too_few_drives(_) { continue }
-        popularities.push(0)
-      }
-      24 | 25 => {
-        files = List.filled_by(rng.below(4), _ => Size(rng.below(sample.files.size + 1)))
-        sample.checked_removal(files)
-      }
-      else => sample.checked_step(popularities)
+  losses_at_once: Size,
+  losses_since_repair: Int = 0,
+}
+
+fn check_random_run(seed: Int, losses_at_once: Size, left_out: [Action]) {
+  var rng = random.new(seed), run = RandomRun(losses_at_once, edit rng)
+  choices = Action.all
+    .filter(action => not left_out.has(action))
+    .flat_map(action => List.filled(action.weight, action))
+
+  // A run with more kinds of action is longer, so that none crowds the others out.
+  for _ in 0..4 * choices.size {
+    run.act(choices[rng.below(choices.size)], edit rng)
+    if run.losses_since_repair <= 2 {
+      expect run.sample.readable_without([]) == run.sample.kept_files()
     }
-
-    if overwrites_files and rng.below(3) == 0 {
-      file = rng.below(sample.files.size + 1)
-      size = if rng.below(8) == 0 { rng.below(20) } else { sample.files.get(file)?.size else 0 }
-      sample.checked_overwrite(file, rng.bytes(size))
-    }
-
-    if losses_since_repair <= 2 { expect sample.readable_without([]) == sample.kept_files() }
   }
 
-  _ = sample.archive.remaining_steps()
-  expect sample.archive.is_tidy()
-  if losses_since_repair == 0 { expect sample.survives_any_two_losses() }
+  _ = run.sample.archive.remaining_steps()
+  expect run.sample.archive.is_tidy()
+  if run.losses_since_repair == 0 { expect run.sample.survives_any_two_losses() }
 }
+
+// Begins with six files, and a plan under way.
+fn RandomRun.new(losses_at_once: Size, edit rng: random.Rng) -> RandomRun {
+  var sample = Sample(6 + rng.below(6), 1, [])
+  popularities = List.filled_by(6, _ => Int(rng.below(7)))
+  for popularity in popularities { sample.add(rng.below(20), 1 + rng.below(3), popularity) }
+
+  plan = sample.archive.plan(policy)
+  sample.archive.start(plan)
+  RandomRun { sample, popularities, plan, losses_at_once }
+}
+
+fn RandomRun.act(edit self, action: Action, edit rng: random.Rng) {
+  match action {
+    :step => @sample.checked_step(@popularities)
+    :plan => @plan = @sample.checked_plan(2 + rng.below(9), @popularities)
+    :start => {
+      @sample.archive.start(@plan) catch Busy {} { return }
+      expect @sample.archive.report() == Report {}
+    }
+    :add_file => {
+      @sample.add(rng.below(20), 1 + rng.below(3), 0) catch :too_few_drives(_) { return }
+      @popularities.push(0)
+    }
+    :set_popularity => {
+      file = rng.below(@popularities.size)
+      @popularities[file] = rng.below(8)
+      if @sample.removed.has(file) {
+        expect @sample.archive.set_popularity(file, @popularities[file]) fails :removed_file(_)
+      } else {
+        @sample.archive.set_popularity(file, @popularities[file])
+      }
+    }
+    :lose_drives => for _ in 0..@losses_at_once {
+      @sample.archive.lose_drive(rng.below(@sample.archive.drives.count()))
+      @losses_since_repair += 1
+    }
+    :add_drives => for _ in 0..@losses_at_once { _ = @sample.archive.add_drive() }
+    :repair => if @sample.checked_repair().short_of_drives.is_empty() { @losses_since_repair = 0 }
+    :remove => {
+      files = List.filled_by(rng.below(4), _ => @pick_file(edit rng))
+      @sample.checked_removal(files)
+    }
+    :overwrite => {
+      file = @pick_file(edit rng)
+      size = if rng.below(8) == 0 { rng.below(20) } else { @sample.files.get(file)?.size else 0 }
+      @sample.checked_overwrite(file, rng.bytes(size))
+    }
+  }
+}
+
+// Returns any file's number, or the first that isn't a file's.
+fn RandomRun.pick_file(self, edit rng: random.Rng) -> FileId { rng.below(@sample.files.size + 1) }
