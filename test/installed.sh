@@ -3,10 +3,7 @@
 # import that works inside this folder can still fail once the package is in another's deps/.
 set -eu
 
-package=$PWD
-project=$(mktemp -d)
-trap 'rm -rf "$project"' EXIT
-cd "$project"
+. test/support/user_project.sh
 
 # Prints the nth of README.md's blocks in this language.
 block() {
@@ -16,9 +13,6 @@ block() {
     $0 == fence { inside = ++seen == nth }
   ' "$package/README.md"
 }
-
-stet new . tool empty
-stet add "$package" lts/stripes
 
 for nth in $(seq "$(grep -c '^```stet$' "$package/README.md")"); do
   block stet "$nth" > src/main.stet

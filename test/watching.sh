@@ -3,13 +3,7 @@
 # source, since a build can leave out a copy that `stet run` makes.
 set -eu
 
-package=$PWD
-project=$(mktemp -d)
-trap 'rm -rf "$project"' EXIT
-cd "$project"
-
-stet new . tool empty
-stet add "$package" lts/stripes
+. test/support/user_project.sh
 
 cat > src/main.stet <<'END'
 import lts/stripes { Archive, Policy }
