@@ -1,4 +1,4 @@
-// Writes, reads and repairs one stripe of an archive.
+// Writes and reads one stripe of an archive, and works out the shards that it has lost.
 
 part of stripes
 
@@ -142,57 +142,4 @@ fn Entry.read_survivors(self, edit drives: Drives) -> List<Frozen<List<u8>>?> {
   }
 
   survivors
-}
-
-// The file of each piece that's on a lost drive.
-fn Entry.files_on_lost_drives(self, drives: Drives) -> List<FileId> {
-  claim every file: FileId { result.has(file) == @has_lost_piece_of(file, drives) }
-
-  var files = List<FileId>()
-  for position, piece in @pieces {
-    if not drives.is_working(@layout.drives[position]) { files.push(piece.file) }
-  }
-
-  files
-}
-
-// Writes rebuilt shards to spare drives, and returns false if those run out.
-fn Entry.restore(edit self, take shards: Map<Size, List<u8>>, edit drives: Drives) -> Bool {
-  proved require @is_on(drives), @has_shards(shards)
-  proved require every position, _ in shards { not drives.is_working(@layout.drives[position]) }
-  claim @has_all_written(old drives, drives) and @has_survivors_of(old self, old drives)
-  claim @pieces == old @pieces and @shards == old @shards
-  claim are_renewed(old @serials, @serials, old drives.next_serial, drives.next_serial)
-  claim @is_on(drives) and drives.keeps_all_of(old drives) and drives.has_losses_of(old drives)
-  claim every position, drive in @layout.drives {
-    drives.is_working(drive)
-      or (drive == (old @layout).drives[position] and not (result and shards.has(position)))
-  }
-
-  for position in 0..@serials.size {
-    // The stripe is sound after each shard, so running out of spare drives does no harm.
-    invariant @is_on(drives) and @has_shards(shards) and drives.keeps_all_of(old drives)
-    invariant @layout.drives.size == (old @layout).drives.size and drives.has_losses_of(old drives)
-    invariant @has_survivors_of(old self, old drives)
-    invariant every address: Address {
-      if drives.holds(address) and not (old drives).holds(address) {
-        any i in 0..position { @address(i) == address }
-      }
-    }
-
-    invariant every i in position..@serials.size { shards.has(i) == (old shards).has(i) }
-    invariant every i, drive in @layout.drives {
-      drives.is_working(drive)
-        or (drive == (old @layout).drives[i] and (i >= position or not (old shards).has(i)))
-    }
-
-    shard = shards.swap_remove(position) else continue
-    spare = drives.loads().emptiest(@layout.drives) else return false
-    var moved = copy @layout.drives
-    moved[position] = spare
-    @layout = Layout(moved) catch _ { panic("the stripe wasn't using the spare drive") }
-    @serials[position] = drives.write(spare, kind_at(@layout, position), shard).serial
-  }
-
-  true
 }

@@ -2,8 +2,9 @@
 
 pub module
 
-part entries, merging, narrowing, salvaging, removing, overwriting, invariants
-part proofs/archive, proofs/narrowing, proofs/removing, proofs/overwriting, proofs/strays
+part entries, merging, narrowing, repairing, removing, overwriting, invariants
+part proofs/archive, proofs/narrowing, proofs/repairing, proofs/removing, proofs/overwriting
+part proofs/strays
 
 import ./drives { Address, Drives, Kind }
 import ./parity { Change, Parity, Width }
@@ -113,30 +114,6 @@ Error is Shown {
   }
 }
 
-type Repair = whole | short_of_drives | beyond_repair
-
-// The ids of the stripes that a repair couldn't make whole, and the files that this cost.
-pub data Unrepaired {
-  short_of_drives: List<Int> = [],
-
-  // These are gone, unless they're short of drives too.
-  beyond_repair: List<Int> = [],
-
-  // Each file that had a piece on a lost drive in a stripe that's beyond repair, in ascending
-  // order.
-  lost_files: List<FileId> = [],
-}
-
-Unrepaired is Shown {
-  fn text(self) -> Text {
-    waiting = @short_of_drives.size.with_noun("stripe needs", "stripes need")
-    stripes = "{waiting} more drives, and {@beyond_repair.size} can't be rebuilt"
-    if @lost_files.is_empty() { return stripes }
-    lost = @lost_files.size.with_noun("file is", "files are")
-    "{stripes}, so {lost} lost"
-  }
-}
-
 pub fn Archive.new(drive_count: Size, shard_size: ShardSize) -> Archive {
   claim result.is_whole() and every file: FileId { not result.has_given_up(file) }
   claim result.has_no_strays()
@@ -231,96 +208,6 @@ pub fn Archive.lose_drive(edit self, drive: Drive) fails Error {
 
 // Adds an empty drive, and returns its number.
 pub fn Archive.add_drive(edit self) -> Drive { @drives.add() }
-
-// Rebuilds each lost shard on a working drive that its stripe doesn't use. A stripe that has lost
-// more than two is beyond repair, and its surviving data shards become a new stripe. If a stripe is
-// beyond repair or short of drives, this does all the rest of its work before it fails.
-pub fn Archive.repair(edit self) fails Unrepaired {
-  claim if succeeds { @is_whole() }
-  claim if fails left { @is_whole() or not left.short_of_drives.is_empty() }
-
-  // It costs no file that could be read, and brings none back.
-  claim every file: FileId { @can_read(file) == (old self).can_read(file) }
-  claim every file: FileId {
-    if (old self).has_given_up(file) { @has_given_up(file) }
-  }
-
-  // It lists each file that it gives up, and none that can be read or was removed.
-  claim every file: FileId {
-    if @has_given_up(file) and not (old self).has_given_up(file) {
-      fails left and left.lost_files.has(file)
-    }
-  }
-
-  claim if fails left {
-    every file in left.lost_files { not @can_read(file) and not @has_removed(file) }
-  }
-
-  var left = Unrepaired {}
-  damaged = @damaged_stripes()
-  for done, id in damaged {
-    invariant if left.short_of_drives.is_empty() {
-      every stripe, entry in @catalog { entry.is_whole(@drives) or damaged[done..].has(stripe) }
-    }
-
-    // No stripe's turn changes which files can be read.
-    invariant every file: FileId { @can_read(file) == (old self).can_read(file) }
-
-    // A file is listed before it's given up.
-    invariant every file: FileId {
-      if (old self).has_given_up(file) {
-        @has_given_up(file)
-      } else {
-        left.lost_files.has(file) or not @has_given_up(file)
-      }
-    }
-
-    invariant every file in left.lost_files { not @can_read(file) and not @has_removed(file) }
-
-    match @repair_stripe(id) {
-      :whole => {}
-      :short_of_drives => left.short_of_drives.push(id)
-      :beyond_repair => {
-        left.beyond_repair.push(id)
-        proof lost_pieces_lose_files(self, id)
-        left.lost_files.append(@catalog[id].files_on_lost_drives(@drives))
-        if not @salvage(id) { left.short_of_drives.push(id) }
-      }
-    }
-  }
-
-  left.lost_files.sort()
-  left.lost_files.dedup()
-  if left != (Unrepaired {}) { fail left }
-}
-
-fn Archive.damaged_stripes(self) -> List<Int> {
-  claim every id, entry in @catalog { entry.is_whole(@drives) or result.has(id) }
-
-  var damaged = List<Int>()
-  for id, entry in @catalog {
-    if not @drives.are_working(entry.layout.drives) { damaged.push(id) }
-  }
-
-  damaged
-}
-
-fn Archive.repair_stripe(edit self, id: Int) -> Repair {
-  claim changes_only(old @catalog, @catalog, id) and @drives.has_losses_of(old @drives)
-  claim if result is :whole { @catalog[id].is_whole(@drives) }
-  claim if result is :beyond_repair { @catalog[id].losses(@drives) > 2 }
-  claim every file: FileId { @can_read(file) == (old self).can_read(file) } by {
-    restoring_keeps_files(old self, self, id)
-  }
-
-  shards = @catalog[id].rebuild(edit @drives) else return :beyond_repair
-  is_whole = @catalog[id].restore(shards, edit @drives)
-  proof writing_separates(old @catalog, @catalog, id, old @drives.next_serial, @drives.next_serial)
-  proof writing_stores(old @catalog, @catalog, id, old @drives, @drives)
-  proof writing_uses(old @catalog, @catalog, id, old @drives, @drives)
-  proof repairing_houses(@files, old @catalog, @catalog, id)
-  if is_whole { :whole } else { :short_of_drives }
-}
 
 // Describes every stripe. Each is as popular as the most popular file that has a piece in it.
 pub fn Archive.stripes(self) -> List<Stripe> {

@@ -428,6 +428,10 @@ proof fn pieces_join(shards: [[u8]], bytes: [u8], size: Int) {
   }
 }
 
+spec fn Archive.can_read_piece(self, piece: Piece) -> Bool {
+  is_readable(@catalog, @drives, home_of(@files, piece))
+}
+
 proof fn same_losses(catalog: Catalog, earlier: Drives, drives: Drives, home: Home?) {
   require drives.has_losses_of(earlier)
   claim is_readable(catalog, drives, home) == is_readable(catalog, earlier, home)
