@@ -1,4 +1,4 @@
-// Carries out a plan, one small step at a time.
+// Plans an archive's merges, and carries them out one small step at a time.
 //
 // A merge first writes all that the wide stripe needs, then swaps it for the narrow ones in the
 // catalog, and only then deletes what they no longer need. So between any two steps, each piece of
@@ -327,15 +327,6 @@ fn remove_sources(
   }
 
   pieces
-}
-
-// Notes that these pieces are now in this stripe.
-fn rehouse(edit files: List<File>, pieces: [Piece], stripe: Int) {
-  claim are_rehoused(old files, files, pieces, stripe)
-
-  for position, piece in pieces {
-    files[piece.file].homes[piece.index] = Home { stripe, position }
-  }
 }
 
 // Where the wide stripe's data shards are before the merge.

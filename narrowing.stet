@@ -1,6 +1,10 @@
-// Replaces a stripe with one that has only some of its data shards.
+// Replaces a stripe with one that has only some of its data shards, for a removal or a salvage. The
+// new parity is either encoded afresh or worked out from the old.
 
 part of stripes
+
+// An unbroken run of the data shards that stay, at the positions `kept[index..index + size]`.
+data KeptRun { index: Size, size: Size }
 
 // Makes a new stripe of the data shards at the positions `kept`, whose parity is `checks`, and
 // discards the old one.
@@ -53,12 +57,6 @@ fn Archive.discard(edit self, id: Int, kept: [Size]) {
   proof discarding_houses(old @files, @files, old @catalog, @catalog, id)
   proof discarding_separates(old @catalog, @catalog, id, @drives.next_serial)
   proof discarding_stores(old @catalog, @catalog, id, kept, old @drives, @drives)
-}
-
-fn unhouse(edit files: List<File>, pieces: [Piece]) {
-  claim are_unhoused(old files, files, pieces)
-
-  for piece in pieces { files[piece.file].homes[piece.index] = none }
 }
 
 fn Entry.delete_all_but(self, kept: [Size], edit drives: Drives) {
@@ -126,6 +124,67 @@ fn Entry.encode_afresh(self, kept: [Size], edit drives: Drives) -> Parity {
   parity.encode(shards.map(shard => shard.value[..])) catch _ {
     panic("a stripe's shards are of one size")
   }
+}
+
+// Returns the longest run, if the parity and the data outside it are fewer shards than those kept.
+fn run_to_skip(width: Width, kept: [Size]) -> KeptRun? {
+  run = longest_run(kept)
+  if 2 + width - run.size < kept.size { run } else { none }
+}
+
+fn longest_run(kept: [Size]) -> KeptRun {
+  claim result.is_in(kept) and (result.size > 0 or kept.is_empty())
+
+  var longest = KeptRun { index: 0, size: 0 }, index = 0
+  for i, position in kept {
+    invariant 0 <= index <= i
+      and (index < i or i == 0)
+      and every j in index..i { kept[j] == kept[index] + j - index }
+
+    if i > 0 and position != kept[i - 1] + 1 { index = i }
+    size = i + 1 - index
+    if size > longest.size { longest = KeptRun { index, size } }
+  }
+
+  longest
+}
+
+// Returns the parity of the data shards at `kept` without reading those in `run`. It trims the old
+// parity down to the run's, and then puts back the other shards that stay.
+fn Entry.encode_around(self, run: KeptRun, kept: [Size], edit drives: Drives) -> Parity {
+  proved require @is_on(drives), @is_whole(drives), @has_data_at(kept)
+  proved require run.is_in(kept), run.size > 0
+  claim result.is_of(@data_at(kept))
+  claim work_between(old drives, drives)
+    == Work { data_read: (@pieces.size - run.size) * @shard_size(), parity_read: 2 * @shard_size() }
+  claim drives.keeps_all_of(old drives) and drives.has_losses_of(old drives)
+
+  width = @layout.width()
+  start = kept[run.index]
+  end = start + run.size
+  front = @read_data(positions_between(0, start), edit drives)
+  back = @read_data(positions_between(end, width), edit drives)
+  p = drives.read(@address(width))
+  q = drives.read(@address(width + 1))
+  kept_front = kept[..run.index].map(position => front[position].value[..])
+  kept_back = kept[run.index + run.size..].map(position => back[position - end].value[..])
+  prove front.map(shard => shard.value[..]) == @shards[..start]
+  prove back.map(shard => shard.value[..]) == @shards[end..width]
+  prove kept_front == @data_at(kept[..run.index])
+  prove kept_back == @data_at(kept[run.index + run.size..])
+  proof run_splits(self, run, kept)
+  {
+    var middle = Parity(width, p.value, q.value)
+    prove middle.is_of(@shards[..width])
+    middle.trim(front.map(shard => shard.value[..]), back.map(shard => shard.value[..]))
+    parity.surround(kept_front, middle, kept_back)
+  } catch _ {
+    panic("a stripe's shards are of one size, and the run isn't empty")
+  }
+}
+
+fn positions_between(start: Size, end: Size) -> List<Size> {
+  List.filled_by(end - start, i => Size(start + i))
 }
 
 fn Entry.read_data(self, positions: [Size], edit drives: Drives) -> List<Frozen<List<u8>>> {

@@ -1,4 +1,6 @@
-// Computes, merges and trims the two parity shards of a stripe, and rebuilds lost shards from them.
+// Computes, merges and trims the two parity shards of a stripe, updates them for a `Change` to one
+// data shard, and rebuilds lost shards from them.
+//
 // For data shards d0, d1, d2…, byte by byte in GF(256):
 //
 //   P = d0 + d1 + d2 + …
@@ -6,7 +8,7 @@
 //
 // A shard's factor depends only on its position. So putting a stripe behind another of width k
 // multiplies its Q by 2^k, and the parity of the two together needs none of their data. Undoing
-// that needs only the data that's taken away.
+// that needs only the data that's taken away, and a change needs only the shard that changes.
 
 pub module
 

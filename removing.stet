@@ -5,9 +5,6 @@ part of stripes
 // What a removal leaves of a stripe: the positions of the data shards that stay, in order.
 data Remainder { stripe: Int, kept: List<Size> }
 
-// An unbroken run of the data shards that stay, at the positions `kept[index..index + size]`.
-data KeptRun { index: Size, size: Size }
-
 data ShardCounts { freed: Int, data_read: Int = 0, parity_read: Int = 0 }
 
 // Removes files for good. A stripe that holds nothing else is dropped, and any other that holds a
@@ -139,37 +136,6 @@ fn Archive.needs_repair(self, remainder: Remainder) -> Bool {
     and not @drives.are_working(@catalog[remainder.stripe].layout.drives)
 }
 
-// The ids of the stripes that hold a piece of these files, once each and in ascending order.
-fn Archive.stripes_holding(self, files: Set<FileId>) -> List<Int> {
-  claim every i in 0..result.size {
-    every j in 0..i { result[j] < result[i] }
-  }
-
-  claim every id: Int {
-    result.has(id) == any file in files { has_home_in(@files, file, id) }
-  }
-
-  var ids = List<Int>()
-  for file in files {
-    invariant every id: Int {
-      ids.has(id) == any done in files { not _rest.has(done) and has_home_in(@files, done, id) }
-    }
-
-    ids.append(@files[file].stripe_ids())
-  }
-
-  ids.sort()
-  ids.dedup()
-  ids
-}
-
-// The stripe of each piece that still has one.
-fn File.stripe_ids(self) -> List<Int> {
-  claim every id: Int { result.has(id) == @has_piece_in(id) }
-
-  @homes.filter_map(home => home?.stripe)
-}
-
 // The positions of the data shards that belong to none of these files, in order.
 fn Entry.data_without(self, files: Set<FileId>) -> List<Size> {
   claim @has_data_at(result)
@@ -209,67 +175,6 @@ fn Archive.cut_down(edit self, id: Int, kept: [Size]) {
   proof stay_stored(@catalog, old @drives, @drives)
   proof sheds_the_rest(@catalog[id], kept, @drives, @catalog[id].serials.size, kept.size)
   @narrow(id, kept, layout, checks)
-}
-
-// Returns the longest run, if the parity and the data outside it are fewer shards than those kept.
-fn run_to_skip(width: Width, kept: [Size]) -> KeptRun? {
-  run = longest_run(kept)
-  if 2 + width - run.size < kept.size { run } else { none }
-}
-
-fn longest_run(kept: [Size]) -> KeptRun {
-  claim result.is_in(kept) and (result.size > 0 or kept.is_empty())
-
-  var longest = KeptRun { index: 0, size: 0 }, index = 0
-  for i, position in kept {
-    invariant 0 <= index <= i
-      and (index < i or i == 0)
-      and every j in index..i { kept[j] == kept[index] + j - index }
-
-    if i > 0 and position != kept[i - 1] + 1 { index = i }
-    size = i + 1 - index
-    if size > longest.size { longest = KeptRun { index, size } }
-  }
-
-  longest
-}
-
-// Returns the parity of the data shards at `kept` without reading those in `run`. It trims the old
-// parity down to the run's, and then puts back the other shards that stay.
-fn Entry.encode_around(self, run: KeptRun, kept: [Size], edit drives: Drives) -> Parity {
-  proved require @is_on(drives), @is_whole(drives), @has_data_at(kept)
-  proved require run.is_in(kept), run.size > 0
-  claim result.is_of(@data_at(kept))
-  claim work_between(old drives, drives)
-    == Work { data_read: (@pieces.size - run.size) * @shard_size(), parity_read: 2 * @shard_size() }
-  claim drives.keeps_all_of(old drives) and drives.has_losses_of(old drives)
-
-  width = @layout.width()
-  start = kept[run.index]
-  end = start + run.size
-  front = @read_data(positions_between(0, start), edit drives)
-  back = @read_data(positions_between(end, width), edit drives)
-  p = drives.read(@address(width))
-  q = drives.read(@address(width + 1))
-  kept_front = kept[..run.index].map(position => front[position].value[..])
-  kept_back = kept[run.index + run.size..].map(position => back[position - end].value[..])
-  prove front.map(shard => shard.value[..]) == @shards[..start]
-  prove back.map(shard => shard.value[..]) == @shards[end..width]
-  prove kept_front == @data_at(kept[..run.index])
-  prove kept_back == @data_at(kept[run.index + run.size..])
-  proof run_splits(self, run, kept)
-  {
-    var middle = Parity(width, p.value, q.value)
-    prove middle.is_of(@shards[..width])
-    middle.trim(front.map(shard => shard.value[..]), back.map(shard => shard.value[..]))
-    parity.surround(kept_front, middle, kept_back)
-  } catch _ {
-    panic("a stripe's shards are of one size, and the run isn't empty")
-  }
-}
-
-fn positions_between(start: Size, end: Size) -> List<Size> {
-  List.filled_by(end - start, i => Size(start + i))
 }
 
 // Marks files as removed, once no stripe holds a piece of them. Their numbers stay taken.

@@ -1,8 +1,11 @@
 // An archive of files on simulated drives, whose narrow stripes can be merged into wider ones.
+//
+// This file adds, reads and describes what's stored. Merging, repairing, removing and overwriting
+// each have a file of their own, and build on pieces.stet, entries.stet and narrowing.stet.
 
 pub module
 
-part entries, merging, narrowing, repairing, removing, overwriting, invariants
+part pieces, entries, merging, narrowing, repairing, removing, overwriting, invariants
 part proofs/archive, proofs/narrowing, proofs/repairing, proofs/removing, proofs/overwriting
 part proofs/strays
 
@@ -71,21 +74,6 @@ pub type Archive {
   claim every method except [lose_drive] {
     work_between(old @drives, @drives).freed == (old @drives).bytes_held() - @drives.bytes_held()
   }
-
-// A file is cut into pieces of one shard each. `homes` says where each is, or has none for a piece
-// that a repair has given up as lost. `shards` says what the caller last stored in each.
-type File {
-  size: Size,
-  popularity: Int,
-  is_removed: Bool = false,
-  homes: List<Home?> = [],
-  shards: Shards = proof_only([]),
-}
-  claim @shards.size == @homes.size
-  claim if @is_removed { @homes.is_empty() }
-
-data Home { stripe: Int, position: Size }
-data Piece { file: FileId, index: Size }
 
 // What some shards should hold. It's only for proofs, and takes no space.
 type Shards = ProofOnly<List<List<u8>>>
@@ -231,21 +219,6 @@ fn Archive.popularity(self, entry: Entry) -> Int {
   var most = Int.min_value()
   for piece in entry.pieces { most = max(most, @files[piece.file].popularity) }
   most
-}
-
-// Returns `count` pieces of a file, each padded with zeros.
-fn cut(bytes: [u8], first: Size, count: Size, size: ShardSize) -> List<List<u8>> {
-  claim result.size == count and are_pieces(result, bytes, first, size)
-
-  List.filled_by(count, i => cut_piece(bytes, first + i, size))
-}
-
-fn cut_piece(bytes: [u8], index: Size, size: ShardSize) -> List<u8> {
-  claim is_piece(result, bytes, index, size)
-
-  var shard = copy bytes[index * size..].first_items(size)
-  shard.grow_to(size, 0)
-  shard
 }
 
 // Writes a file's next pieces as a stripe on the emptiest drives.

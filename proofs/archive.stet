@@ -1,4 +1,5 @@
-// Why adding a stripe, or committing a merge, keeps an archive's invariants.
+// Why adding a stripe, or committing a merge, keeps an archive's invariants. It also has the
+// lemmas that several features share.
 
 part of stripes
 
@@ -36,6 +37,20 @@ proof fn adding_houses(
   }
 
   claim are_housed(files, after)
+}
+
+proof fn pieces_live_in(files: [File], catalog: Catalog, stripe: Int) {
+  require are_housed(files, catalog), catalog.has(stripe)
+  claim every position, piece in catalog[stripe].pieces {
+    home_of(files, piece) == Home { stripe, position }
+  } by {
+    prove piece_at(catalog, Home { stripe, position }) == piece
+  }
+
+  claim every piece: Piece {
+    catalog[stripe].pieces.has(piece)
+      == (home_of(files, piece) is some(home) and home.stripe == stripe)
+  }
 }
 
 spec fn differ_only_in_homes(before: [File], after: [File]) -> Bool {
@@ -152,18 +167,6 @@ proof fn rehousing_finds_no_file(
       }
     }
   }
-}
-
-proof fn repairing_houses(files: [File], before: Catalog, after: Catalog, stripe: Int) {
-  require are_housed(files, before), before.has(stripe), changes_only(before, after, stripe)
-  require after[stripe].pieces == before[stripe].pieces,
-    after[stripe].shards == before[stripe].shards
-  claim every home: Home {
-    piece_at(after, home) == piece_at(before, home)
-      and shard_at(after, home) == shard_at(before, home)
-  }
-
-  claim are_housed(files, after)
 }
 
 spec fn changes_only(before: Catalog, after: Catalog, stripe: Int) -> Bool {

@@ -54,20 +54,6 @@ spec fn is_narrowed(narrow: Entry, wide: Entry, kept: [Size], first: Int) -> Boo
     }
 }
 
-proof fn pieces_live_in(files: [File], catalog: Catalog, stripe: Int) {
-  require are_housed(files, catalog), catalog.has(stripe)
-  claim every position, piece in catalog[stripe].pieces {
-    home_of(files, piece) == Home { stripe, position }
-  } by {
-    prove piece_at(catalog, Home { stripe, position }) == piece
-  }
-
-  claim every piece: Piece {
-    catalog[stripe].pieces.has(piece)
-      == (home_of(files, piece) is some(home) and home.stripe == stripe)
-  }
-}
-
 proof fn discarding_houses(
   old_files: [File],
   files: [File],
@@ -266,4 +252,45 @@ proof fn survivors_move(
   claim keeps_only(before, after, id, kept)
 
   pieces_live_in(before.files, before.catalog, id)
+}
+
+spec fn keeps_other_stripes(before: Catalog, after: Catalog, stripe: Int) -> Bool {
+  every id: Int {
+    id == stripe or not before.has(id) or identical(after.get(id), before.get(id))
+  }
+}
+
+spec fn KeptRun.is_in(self, kept: [Size]) -> Bool {
+  @index + @size <= kept.size
+    and every i in @index..@index + @size { kept[i] == kept[@index] + i - @index }
+}
+
+// The run is in the middle of the stripe's data, both before it's narrowed and after.
+proof fn run_splits(entry: Entry, run: KeptRun, kept: [Size]) {
+  spec start = kept[run.index]
+  spec end = start + run.size
+  spec width = entry.pieces.size
+
+  require entry.has_data_at(kept), run.is_in(kept), run.size > 0
+
+  claim end <= width
+  claim entry.shards[..width]
+    == entry.shards[..start] + entry.shards[start..end] + entry.shards[end..width]
+  claim entry.data_at(kept)
+    == entry.data_at(kept[..run.index])
+      + entry.shards[start..end]
+      + entry.data_at(kept[run.index + run.size..])
+}
+
+// How many of a stripe's shards before `end` are on working drives, and aren't kept.
+spec fn Entry.shed_count(self, kept: [Size], drives: Drives, end: Int) -> Int {
+  drive = @layout.drives.get(end - 1) else return 0
+  @shed_count(kept, drives, end - 1) + Int(drives.is_working(drive) and not kept.has(end - 1))
+}
+
+proof fn sheds_the_same(entry: Entry, kept: [Size], earlier: Drives, drives: Drives, end: Size) {
+  require drives.has_losses_of(earlier)
+  claim entry.shed_count(kept, drives, end) == entry.shed_count(kept, earlier, end)
+
+  if end > 0 { sheds_the_same(entry, kept, earlier, drives, end - 1) }
 }

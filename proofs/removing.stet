@@ -1,4 +1,5 @@
-// Why a removal takes all of its own files' pieces, and none of any other's.
+// Why a removal takes all of its own files' pieces, and none of any other's, and why its figures
+// are those that its preview gives.
 
 part of stripes
 
@@ -94,12 +95,6 @@ spec fn is_to_come(remainders: [Remainder], done: Int, stripe: Int) -> Bool {
   any i, remainder in remainders { i >= done and remainder.stripe == stripe }
 }
 
-spec fn keeps_other_stripes(before: Catalog, after: Catalog, stripe: Int) -> Bool {
-  every id: Int {
-    id == stripe or not before.has(id) or identical(after.get(id), before.get(id))
-  }
-}
-
 // Whether a removal that began at `start` has dealt with its first `done` stripes, and no others.
 spec fn is_partway(
   start: Archive,
@@ -189,28 +184,6 @@ spec fn are_forgotten(before: [File], after: [File], files: [FileId]) -> Bool {
   }
 }
 
-spec fn KeptRun.is_in(self, kept: [Size]) -> Bool {
-  @index + @size <= kept.size
-    and every i in @index..@index + @size { kept[i] == kept[@index] + i - @index }
-}
-
-// The run is in the middle of the stripe's data, both before it's narrowed and after.
-proof fn run_splits(entry: Entry, run: KeptRun, kept: [Size]) {
-  spec start = kept[run.index]
-  spec end = start + run.size
-  spec width = entry.pieces.size
-
-  require entry.has_data_at(kept), run.is_in(kept), run.size > 0
-
-  claim end <= width
-  claim entry.shards[..width]
-    == entry.shards[..start] + entry.shards[start..end] + entry.shards[end..width]
-  claim entry.data_at(kept)
-    == entry.data_at(kept[..run.index])
-      + entry.shards[start..end]
-      + entry.data_at(kept[run.index + run.size..])
-}
-
 // Bytes freed, less those written, and bytes read.
 spec data Work { freed: Int = 0, data_read: Int = 0, parity_read: Int = 0 }
 
@@ -260,19 +233,6 @@ proof fn same_forecast(start: Archive, now: Archive, remainder: Remainder) {
 }
 
 spec fn Entry.shard_size(self) -> Int { @shards[0].size }
-
-// How many of a stripe's shards before `end` are on working drives, and aren't kept.
-spec fn Entry.shed_count(self, kept: [Size], drives: Drives, end: Int) -> Int {
-  drive = @layout.drives.get(end - 1) else return 0
-  @shed_count(kept, drives, end - 1) + Int(drives.is_working(drive) and not kept.has(end - 1))
-}
-
-proof fn sheds_the_same(entry: Entry, kept: [Size], earlier: Drives, drives: Drives, end: Size) {
-  require drives.has_losses_of(earlier)
-  claim entry.shed_count(kept, drives, end) == entry.shed_count(kept, earlier, end)
-
-  if end > 0 { sheds_the_same(entry, kept, earlier, drives, end - 1) }
-}
 
 proof fn sheds_all(entry: Entry, kept: [Size], drives: Drives, end: Size) {
   require kept.is_empty(), end <= entry.serials.size

@@ -86,3 +86,15 @@ proof fn loses_no_more(drives: Drives, was: [Drive], now: [Drive]) {
     loses_no_more(drives, was[..was.size - 1], now[..now.size - 1])
   }
 }
+
+proof fn repairing_houses(files: [File], before: Catalog, after: Catalog, stripe: Int) {
+  require are_housed(files, before), before.has(stripe), changes_only(before, after, stripe)
+  require after[stripe].pieces == before[stripe].pieces,
+    after[stripe].shards == before[stripe].shards
+  claim every home: Home {
+    piece_at(after, home) == piece_at(before, home)
+      and shard_at(after, home) == shard_at(before, home)
+  }
+
+  claim are_housed(files, after)
+}
