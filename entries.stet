@@ -65,6 +65,20 @@ fn Entry.address(self, position: Size) -> Address {
   Address { drive, kind: kind_at(@layout, position), serial: @serials[position] }
 }
 
+// Whether any of the stripe's shards is on a lost drive.
+fn Entry.is_damaged(self, drives: Drives) -> Bool {
+  claim result == not @is_whole(drives)
+
+  not drives.are_working(@layout.drives)
+}
+
+// Whether the stripe has lost more shards than its parity can rebuild.
+fn Entry.is_beyond_repair(self, drives: Drives) -> Bool {
+  claim result == (@losses(drives) > 2)
+
+  @layout.drives.count(drive => not drives.is_working(drive)) > parity.max_losses
+}
+
 // Adds one of the stripe's shards to `bytes`, and returns false if it's lost and can't be rebuilt.
 fn Entry.read(self, position: Size, edit drives: Drives, edit bytes: List<u8>) -> Bool {
   proved require @is_on(drives), position < @shards.size
@@ -94,7 +108,7 @@ fn Entry.rebuild(self, edit drives: Drives) -> Map<Size, List<u8>>? {
     }
   }
 
-  if @layout.drives.count(drive => not drives.is_working(drive)) > 2 { return none }
+  if @is_beyond_repair(drives) { return none }
   survivors = @read_survivors(edit drives)
   var shards = List<[u8]?>(), lost = List<Size>()
   for position, survivor in survivors {

@@ -135,7 +135,7 @@ fn Archive.obstacle(self, merge: Merge) -> Obstacle? {
     entry = @catalog.get(source.id) else return :stripe_changed
     if entry.layout != source.layout { return :stripe_changed }
     if @popularity(entry) > merge.popularity_threshold { return :stripe_warmed }
-    if not @drives.are_working(entry.layout.drives) { return :drive_lost }
+    if entry.is_damaged(@drives) { return :drive_lost }
   }
 
   if @drives.are_working(merge.layout.drives) { none } else { :drive_lost }

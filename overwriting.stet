@@ -52,16 +52,15 @@ fn Archive.check_overwrite(self, file: FileId, size: Size) fails Error {
   if not @files[file].homes.all(place => @can_reach(place)) { fail :lost_file(file) }
 
   ids = @stripes_holding(Set.of([file]))
-  damaged = ids.filter(id => not @drives.are_working(@catalog[id].layout.drives))
+  damaged = ids.filter(id => @catalog[id].is_damaged(@drives))
   if not damaged.is_empty() { fail :damaged_stripes(damaged) }
 }
 
 // Whether a piece is on a working drive or can be rebuilt. This reads no shard.
 fn Archive.can_reach(self, place: Home?) -> Bool {
   home = place else return false
-  layout = @catalog[home.stripe].layout
-  @drives.is_working(layout.drives[home.position])
-    or layout.drives.count(drive => not @drives.is_working(drive)) <= 2
+  entry = @catalog[home.stripe]
+  @drives.is_working(entry.layout.drives[home.position]) or not entry.is_beyond_repair(@drives)
 }
 
 fn Archive.overwrite_piece(edit self, piece: Piece, shard: [u8]) {

@@ -20,6 +20,9 @@ import ./kernels
 // Any more data shards would reuse a factor, and two that shared one couldn't both be rebuilt.
 pub const max_width = 255
 
+// Each of P and Q makes up for one lost shard.
+internal const max_losses = 2
+
 // How many data shards a stripe has.
 pub type Width = Int where 1 <= it <= max_width
 
@@ -36,7 +39,8 @@ Error is Shown {
     match self {
       :bad_width(width) => "a stripe needs 1 to {max_width} data shards, and not {width}"
       :unequal_sizes => "the shards of a stripe have to be the same size"
-      :too_many_lost(count) => "{count} shards of a stripe are lost, and only 2 can be rebuilt"
+      :too_many_lost(count) =>
+        "{count} shards of a stripe are lost, and only {max_losses} can be rebuilt"
     }
   }
 }
@@ -246,7 +250,7 @@ pub fn rebuild(shards: [[u8]?]) -> List<List<u8>> fails Error {
     if shard is none { lost.push(position) }
   }
 
-  if lost.size > 2 { fail :too_many_lost(lost.size) }
+  if lost.size > max_losses { fail :too_many_lost(lost.size) }
   survivors = shards.filter_map(shard => shard)
   size = survivors[0].size
   if survivors.any(shard => shard.size != size) { fail :unequal_sizes }

@@ -132,8 +132,7 @@ fn Archive.plan_removal(self, files: [FileId]) -> List<Remainder> fails Error {
 
 // A stripe can be dropped however many of its drives are lost, but only narrowed if none is.
 fn Archive.needs_repair(self, remainder: Remainder) -> Bool {
-  not remainder.kept.is_empty()
-    and not @drives.are_working(@catalog[remainder.stripe].layout.drives)
+  not remainder.kept.is_empty() and @catalog[remainder.stripe].is_damaged(@drives)
 }
 
 // The positions of the data shards that belong to none of these files, in order.

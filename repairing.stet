@@ -94,7 +94,7 @@ fn Archive.damaged_stripes(self) -> List<Int> {
 
   var damaged = List<Int>()
   for id, entry in @catalog {
-    if not @drives.are_working(entry.layout.drives) { damaged.push(id) }
+    if entry.is_damaged(@drives) { damaged.push(id) }
   }
 
   damaged
