@@ -8,7 +8,21 @@ pub type Kind = data_shard | parity_shard
 // Each `write` gets a new serial number, so only `rewrite` can replace a shard that's in use.
 pub data Address { drive: Drive, kind: Kind, serial: Int }
 
-pub data Traffic { data_read: Int = 0, parity_read: Int = 0, written: Int = 0, freed: Int = 0 }
+// The bytes that the drives have read, written and deleted.
+pub data Traffic { data_read: Int = 0, parity_read: Int = 0, written: Int = 0, deleted: Int = 0 }
+
+// What the drives have done since an earlier reading of their counters.
+pub fn Traffic.since(self, earlier: Traffic) -> Traffic {
+  Traffic {
+    data_read: @data_read - earlier.data_read,
+    parity_read: @parity_read - earlier.parity_read,
+    written: @written - earlier.written,
+    deleted: @deleted - earlier.deleted,
+  }
+}
+
+// The space that was gained, which is negative if more was written than deleted.
+pub fn Traffic.bytes_freed(self) -> Int { @deleted - @written }
 
 // This is the only place where a read could panic, and that would take 2^63 bytes.
 pub fn Traffic.count_read(edit self, kind: Kind, size: Size) {
@@ -28,7 +42,7 @@ pub type Drives {
   // The counters account for every byte that comes or goes, unless its drive is lost.
   claim every method except [lose] {
     @bytes_held() - (old self).bytes_held()
-      == (@traffic.written - old @traffic.written) - (@traffic.freed - old @traffic.freed)
+      == (@traffic.written - old @traffic.written) - (@traffic.deleted - old @traffic.deleted)
   }
   claim every disk in @disks {
     every address, _ in disk.shards { address.serial < @next_serial }
@@ -102,7 +116,7 @@ pub fn Drives.write(edit self, drive: Drive, kind: Kind, take bytes: List<u8>) -
   address
 }
 
-// Replaces a shard's bytes, and keeps its address. The old bytes count as freed.
+// Replaces a shard's bytes, and keeps its address. The old bytes count as deleted.
 pub fn Drives.rewrite(edit self, address: Address, take bytes: List<u8>) {
   proved require @stored(address) is some(was) and was.size == bytes.size
   claim @stored(address) == bytes and @has_places_of(old self)
@@ -111,7 +125,7 @@ pub fn Drives.rewrite(edit self, address: Address, take bytes: List<u8>) {
   }
 
   edit shard = @disks[address.drive].shards.get(address) else panic("the shard was written")
-  @traffic.freed += shard.size
+  @traffic.deleted += shard.size
   @traffic.written += bytes.size
   shard = Frozen.of(bytes)
 }
@@ -124,11 +138,11 @@ pub fn Drives.delete(edit self, address: Address) {
     @holds(other) == (other != address and (old self).holds(other))
   }
 
-  claim @traffic.freed - old @traffic.freed
+  claim @traffic.deleted - old @traffic.deleted
     == if @is_working(address.drive) { (old self).stored(address)?.size else 0 } else { 0 }
 
   bytes = @disks[address.drive].shards.swap_remove(address) else return
-  @traffic.freed += bytes.size
+  @traffic.deleted += bytes.size
 }
 
 pub spec fn Drives.bytes_held(self) -> Int {
@@ -172,6 +186,6 @@ pub spec fn Drives.has_places_of(self, earlier: Drives) -> Bool {
     and @next_serial == earlier.next_serial
     and @has_losses_of(earlier)
     and @bytes_held() == earlier.bytes_held()
-    and @traffic.written - @traffic.freed == earlier.traffic.written - earlier.traffic.freed
+    and @traffic.written - @traffic.deleted == earlier.traffic.written - earlier.traffic.deleted
     and every address: Address { @holds(address) == earlier.holds(address) }
 }

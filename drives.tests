@@ -13,9 +13,9 @@ test "a lost drive takes its shards with it" {
   drives.lose(0)
   expect not drives.is_working(0) and drives.is_working(1) and not drives.is_working(2)
   drives.delete(gone)
-  expect drives.shard_count() == 1 and drives.traffic.freed == 0
+  expect drives.shard_count() == 1 and drives.traffic.deleted == 0
   drives.delete(kept)
-  expect drives.shard_count() == 0 and drives.traffic.freed == 1
+  expect drives.shard_count() == 0 and drives.traffic.deleted == 1
   expect drives.add() == 2 and drives.is_working(2)
 }
 
@@ -24,6 +24,6 @@ test "a shard is rewritten in place, and its neighbor is left alone" {
   shard = drives.write(0, :data_shard, [1, 2])
   neighbor = drives.write(0, :data_shard, [3, 4])
   drives.rewrite(shard, [5, 6])
-  expect drives.shard_count() == 2 and drives.traffic == Traffic { written: 6, freed: 2 }
+  expect drives.shard_count() == 2 and drives.traffic == Traffic { written: 6, deleted: 2 }
   expect drives.read(shard).value == [5, 6] and drives.read(neighbor).value == [3, 4]
 }

@@ -94,7 +94,7 @@ pub fn Archive.step(edit self) -> Step? {
 
   before = @drives.traffic
   step = @advance()
-  @run.report.add_traffic(before, @drives.traffic)
+  @run.report.add_traffic(@drives.traffic.since(before))
   proof files_stay_readable(old self, self)
   step
 }

@@ -13,8 +13,9 @@ fn Archive.narrow(edit self, id: Int, kept: [Size], take layout: Layout, take ch
   claim @adds_only_whole_stripes(old self) and not @catalog.has(id)
   claim keeps_only(old self, self, id, kept) and keeps_other_stripes(old @catalog, @catalog, id)
   claim work_between(old @drives, @drives) == Work {
-    freed: ((old @catalog)[id].shed_count(kept, old @drives, (old @catalog)[id].serials.size) - 2)
-      * @shard_size,
+    bytes_freed: (
+      (old @catalog)[id].shed_count(kept, old @drives, (old @catalog)[id].serials.size) - 2
+    ) * @shard_size,
   }
 
   narrowed = @catalog[id].narrowed_to(kept, layout, checks, edit @drives)
@@ -46,7 +47,7 @@ fn Archive.discard(edit self, id: Int, kept: [Size]) {
   claim if kept.is_empty() { @adds_no_stray_to(old self) }
   claim @drives.has_losses_of(old @drives) and @drives.next_serial == old @drives.next_serial
   claim work_between(old @drives, @drives) == Work {
-    freed: (old @catalog)[id].shed_count(kept, old @drives, (old @catalog)[id].serials.size)
+    bytes_freed: (old @catalog)[id].shed_count(kept, old @drives, (old @catalog)[id].serials.size)
       * @shard_size,
   }
 
@@ -64,7 +65,7 @@ fn Entry.delete_all_but(self, kept: [Size], edit drives: Drives) {
   claim deletes_no_others(self, kept, old drives, drives)
   claim deletes_the_rest(self, kept, old drives, drives)
   claim work_between(old drives, drives)
-    == Work { freed: @shed_count(kept, old drives, @serials.size) * @shard_size() }
+    == Work { bytes_freed: @shed_count(kept, old drives, @serials.size) * @shard_size() }
   claim drives.has_losses_of(old drives) and drives.next_serial == old drives.next_serial
 
   for position in 0..@serials.size {
@@ -79,7 +80,7 @@ fn Entry.delete_all_but(self, kept: [Size], edit drives: Drives) {
     }
 
     invariant work_between(old drives, drives)
-      == Work { freed: @shed_count(kept, old drives, position) * @shard_size() }
+      == Work { bytes_freed: @shed_count(kept, old drives, position) * @shard_size() }
 
     if not kept.has(position) { drives.delete(@address(position)) }
   }
@@ -101,7 +102,7 @@ fn Entry.narrowed_to(
   claim drives.keeps_all_of(old drives) and drives.has_losses_of(old drives)
   claim drives.next_serial == old drives.next_serial + 2
   claim result.has_all_written(old drives, drives)
-  claim work_between(old drives, drives) == Work { freed: -2 * @shard_size() }
+  claim work_between(old drives, drives) == Work { bytes_freed: -2 * @shard_size() }
 
   proof parity.completes_stripe(checks, data_shards)
   proof parity.makes_stripe(data_shards, checks.p.size)

@@ -5,7 +5,8 @@ part of stripes
 // What a removal leaves of a stripe: the positions of the data shards that stay, in order.
 data Remainder { stripe: Int, kept: List<Size> }
 
-data ShardCounts { freed: Int, data_read: Int = 0, parity_read: Int = 0 }
+// What cutting one stripe down would free and read, counted in shards.
+data ShardCounts { shards_freed: Int, data_shards_read: Int = 0, parity_shards_read: Int = 0 }
 
 // Removes files for good. A stripe that holds nothing else is dropped, and any other that holds a
 // piece of them is narrowed. It changes nothing if it fails.
@@ -53,12 +54,12 @@ pub fn Archive.remove(edit self, files: [FileId]) -> Removal fails Error {
   proof removal_ends(old self, self, files, remainders)
   @forget(files)
 
-  after = @drives.traffic
+  traffic = @drives.traffic.since(before)
   Removal {
     ..count_stripes(remainders),
-    bytes_freed: (after.freed - before.freed) - (after.written - before.written),
-    data_bytes_read: after.data_read - before.data_read,
-    parity_bytes_read: after.parity_read - before.parity_read,
+    bytes_freed: traffic.bytes_freed(),
+    data_bytes_read: traffic.data_read,
+    parity_bytes_read: traffic.parity_read,
   }
 }
 
@@ -79,10 +80,10 @@ pub fn Archive.preview_removal(self, files: [FileId]) -> Removal fails Error {
   for done, remainder in remainders {
     invariant work_of(removal) == @total_work(remainders[..done])
 
-    shards = @catalog[remainder.stripe].forecast(remainder.kept, @drives)
-    removal.bytes_freed += shards.freed * @shard_size
-    removal.data_bytes_read += shards.data_read * @shard_size
-    removal.parity_bytes_read += shards.parity_read * @shard_size
+    counts = @catalog[remainder.stripe].forecast(remainder.kept, @drives)
+    removal.bytes_freed += counts.shards_freed * @shard_size
+    removal.data_bytes_read += counts.data_shards_read * @shard_size
+    removal.parity_bytes_read += counts.parity_shards_read * @shard_size
   }
 
   removal
@@ -93,14 +94,15 @@ fn Entry.forecast(self, kept: [Size], drives: Drives) -> ShardCounts {
   claim never panics
 
   if kept.is_empty() {
-    return ShardCounts { freed: @layout.drives.count(drive => drives.is_working(drive)) }
+    return ShardCounts { shards_freed: @layout.drives.count(drive => drives.is_working(drive)) }
   }
 
   // The new parity takes as much space as the old.
   width = @layout.width()
-  freed = width - kept.size
-  run = run_to_skip(width, kept) else return ShardCounts { freed, data_read: kept.size }
-  ShardCounts { freed, data_read: width - run.size, parity_read: 2 }
+  shards_freed = width - kept.size
+  run = run_to_skip(width, kept)
+    else return ShardCounts { shards_freed, data_shards_read: kept.size }
+  ShardCounts { shards_freed, data_shards_read: width - run.size, parity_shards_read: 2 }
 }
 
 fn count_stripes(remainders: [Remainder]) -> Removal {

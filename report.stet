@@ -33,12 +33,12 @@ pub data Report {
 
 pub fn Report.bytes_read(self) -> Int { @parity_bytes_read + @data_bytes_read }
 
-// Adds what the drives did between two readings of their counters.
-internal fn Report.add_traffic(edit self, before: Traffic, after: Traffic) {
-  @parity_bytes_read += after.parity_read - before.parity_read
-  @data_bytes_read += after.data_read - before.data_read
-  @bytes_written += after.written - before.written
-  @bytes_saved += (after.freed - before.freed) - (after.written - before.written)
+// Adds what the drives did in one step.
+internal fn Report.add_traffic(edit self, traffic: Traffic) {
+  @parity_bytes_read += traffic.parity_read
+  @data_bytes_read += traffic.data_read
+  @bytes_written += traffic.written
+  @bytes_saved += traffic.bytes_freed()
 }
 
 pub Report is Shown {

@@ -72,7 +72,8 @@ pub type Archive {
   claim every method except [discard, write_next] { @adds_no_stray_to(old self) }
   // The drives' counters account for all the space that a call takes or frees.
   claim every method except [lose_drive] {
-    work_between(old @drives, @drives).freed == (old @drives).bytes_held() - @drives.bytes_held()
+    work_between(old @drives, @drives).bytes_freed
+      == (old @drives).bytes_held() - @drives.bytes_held()
   }
 
 // What some shards should hold. It's only for proofs, and takes no space.

@@ -185,12 +185,12 @@ spec fn are_forgotten(before: [File], after: [File], files: [FileId]) -> Bool {
 }
 
 // Bytes freed, less those written, and bytes read.
-spec data Work { freed: Int = 0, data_read: Int = 0, parity_read: Int = 0 }
+spec data Work { bytes_freed: Int = 0, data_read: Int = 0, parity_read: Int = 0 }
 
 spec fn work_between(earlier: Drives, drives: Drives) -> Work {
   (before, after) = (earlier.traffic, drives.traffic)
   Work {
-    freed: (after.freed - before.freed) - (after.written - before.written),
+    bytes_freed: (after.deleted - before.deleted) - (after.written - before.written),
     data_read: after.data_read - before.data_read,
     parity_read: after.parity_read - before.parity_read,
   }
@@ -198,7 +198,7 @@ spec fn work_between(earlier: Drives, drives: Drives) -> Work {
 
 spec fn work_of(removal: Removal) -> Work {
   Work {
-    freed: removal.bytes_freed,
+    bytes_freed: removal.bytes_freed,
     data_read: removal.data_bytes_read,
     parity_read: removal.parity_bytes_read,
   }
@@ -207,11 +207,11 @@ spec fn work_of(removal: Removal) -> Work {
 // What's forecast for cutting a stripe down to its remainder.
 spec fn Archive.work_for(self, remainder: Remainder) -> Work {
   entry = @catalog.get(remainder.stripe) else return Work {}
-  shards = entry.forecast(remainder.kept, @drives)
+  counts = entry.forecast(remainder.kept, @drives)
   Work {
-    freed: shards.freed * @shard_size,
-    data_read: shards.data_read * @shard_size,
-    parity_read: shards.parity_read * @shard_size,
+    bytes_freed: counts.shards_freed * @shard_size,
+    data_read: counts.data_shards_read * @shard_size,
+    parity_read: counts.parity_shards_read * @shard_size,
   }
 }
 
@@ -220,7 +220,7 @@ spec fn Archive.total_work(self, remainders: [Remainder]) -> Work {
   earlier = @total_work(remainders[..remainders.size - 1])
   work = @work_for(last)
   Work {
-    freed: earlier.freed + work.freed,
+    bytes_freed: earlier.bytes_freed + work.bytes_freed,
     data_read: earlier.data_read + work.data_read,
     parity_read: earlier.parity_read + work.parity_read,
   }
