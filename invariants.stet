@@ -85,7 +85,7 @@ spec fn Archive.is_stray(self, address: Address) -> Bool {
   @drives.holds(address)
     and not is_used(@catalog, address)
     and not @run.garbage.has(address)
-    and not (@run.jobs.first() is some(job) and job.written.has(address))
+    and not (@run.jobs.first() is some(job) and job.written().has(address))
 }
 
 spec fn Archive.adds_no_stray_to(self, earlier: Archive) -> Bool {
@@ -176,19 +176,24 @@ spec fn Entry.losses(self, drives: Drives) -> Int {
   @layout.drives.count(drive => not drives.is_working(drive))
 }
 
+// All the shards that a job has written, in order.
+spec fn Job.written(self) -> [Address] {
+  if @new_parity is some((p, q)) { @copies + [p, q] } else { @copies }
+}
+
 // Whether each shard that a job has written holds what the wide stripe needs there. That no longer
 // matters once one of its stripes has gone.
 spec fn is_staged(job: Job, catalog: Catalog, drives: Drives) -> Bool {
-  if job.written.is_empty() or not has_sources(catalog, job.merge.sources) { return true }
+  if job.written().is_empty() or not has_sources(catalog, job.merge.sources) { return true }
   whole = parity.stripe_of(shards_at(catalog, origins(job.merge.sources)))
-  every i, address in job.written {
+  every i, address in job.written() {
     whole.get(target(job.merge, job.moves, i)) is some(shard) and drives.keeps(address, shard)
   }
 }
 
 // Whether a job that has begun names no stripe from this id on, so that none of them can come back.
 spec fn predates(job: Job, stripe: Int) -> Bool {
-  job.written.is_empty() or every source in job.merge.sources { source.id < stripe }
+  job.written().is_empty() or every source in job.merge.sources { source.id < stripe }
 }
 
 // Whether each shard of each stripe has a serial number of its own, which no later write will get.
@@ -219,8 +224,8 @@ spec fn uses_serial(catalog: Catalog, home: Home, serial: Int) -> Bool {
 // What an archive claims of its first job, for while a step has taken that job off the queue.
 spec fn Archive.is_under_way(self, job: Job) -> Bool {
   @run.garbage.is_empty()
-    and (every waiting in @run.jobs { waiting.written.is_empty() })
-    and are_spare(job.written, @catalog, @drives.next_serial)
+    and (every waiting in @run.jobs { waiting.written().is_empty() })
+    and are_spare(job.written(), @catalog, @drives.next_serial)
     and is_staged(job, @catalog, @drives)
     and predates(job, @next_stripe_id)
 }

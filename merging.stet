@@ -18,17 +18,29 @@ Busy is Shown {
 type Run { jobs: Deque<Job> = Deque(), garbage: List<Address> = [], report: Report = Report {} }
 
 // A merge, and what it has written so far: a copy for each of its first moves, and then P and Q.
-type Job { merge: Merge, moves: List<Move>, written: List<Address> = [] }
+type Job {
+  merge: Merge,
+  moves: List<Move>,
+  copies: List<Address> = [],
+  new_parity: (Address, Address)? = none,
+}
   claim @merge.has_moves(@moves)
-  claim @written.size <= @moves.size or @written.size == @moves.size + 2
-  claim every i in 0..@written.size {
-    every j in 0..i { @written[j].serial < @written[i].serial }
+  claim @copies.size <= @moves.size and (@new_parity is none or @copies.size == @moves.size)
+  claim every i in 0..@written().size {
+    every j in 0..i { @written()[j].serial < @written()[i].serial }
   }
-  claim every i, address in @written {
+  claim every i, address in @written() {
     position = target(@merge, @moves, i)
     @merge.layout.drives.get(position) == address.drive
       and (address.kind is :data_shard) == (i < @moves.size)
   }
+
+type Progress = needs_move(Move) | needs_parity | ready_to_commit
+
+fn Job.progress(self) -> Progress {
+  if @moves.get(@copies.size) is some(move) { return :needs_move(move) }
+  if @new_parity is none { :needs_parity } else { :ready_to_commit }
+}
 
 // Plans merges of the archive's cold stripes, and changes nothing.
 pub fn Archive.plan(self, policy: Policy) -> Plan {
@@ -114,15 +126,19 @@ fn Archive.advance(edit self) -> Step? {
   // Anything may have happened since the last step, so each one asks again.
   var job = try @run.jobs.pop_front()
   if @obstacle(job.merge) is some(obstacle) {
-    @run.garbage.append(job.written)
+    @run.garbage.append(job.copies)
+    if job.new_parity is some((p, q)) { @run.garbage.extend([p, q]) }
     stripes = job.merge.sources.map(source => source.id)
     @run.report.skipped.push(Skipped { stripes, obstacle })
     return :skipped(obstacle)
   }
 
-  if job.written.size == job.moves.size + 2 { return :committed(@commit(job)) }
+  step = match job.progress() {
+    :needs_move(move) => @move_shard(edit job, move)
+    :needs_parity => @write_parity(edit job)
+    :ready_to_commit => return :committed(@commit(job))
+  }
 
-  step = @write_next(edit job)
   @run.jobs.push_front(job)
   step
 }
@@ -141,32 +157,36 @@ fn Archive.obstacle(self, merge: Merge) -> Obstacle? {
   if @drives.are_working(merge.layout.drives) { none } else { :drive_lost }
 }
 
-fn Archive.write_next(edit self, edit job: Job) -> Step {
-  proved require @is_ready(job.merge), @is_under_way(job), job.written.size <= job.moves.size
+// Copies a data shard to its new drive. The original is still in use until the commit.
+fn Archive.move_shard(edit self, edit job: Job, move: Move) -> Step {
+  proved require @is_ready(job.merge), @is_under_way(job), job.progress() == :needs_move(move)
   claim @is_under_way(job) and @drives.has_losses_of(old @drives)
-  claim every address in old job.written { job.written.has(address) }
-  claim every address: Address {
-    if @drives.holds(address) { (old @drives).holds(address) or job.written.has(address) }
-  }
-
+  claim job.has_all_written(old job, old @drives, @drives)
   claim result is :moved(_)
-    or (result is :wrote_parity and @drives.traffic.data_read == old @drives.traffic.data_read)
+
+  proof parity.makes_stripe(shards_at(@catalog, origins(job.merge.sources)), @shard_size)
+  proof is_stored_at(@catalog, @drives, origins(job.merge.sources)[move.position])
+  shard = @drives.read(@data_addresses(job.merge)[move.position])
+  job.copies.push(@drives.write(move.to, :data_shard, shard.value))
+  proof stay_stored(@catalog, old @drives, @drives)
+  @run.report.shards_moved += 1
+  :moved(move)
+}
+
+// Works out the wide stripe's P and Q from those of the narrow ones, and writes them.
+fn Archive.write_parity(edit self, edit job: Job) -> Step {
+  proved require @is_ready(job.merge), @is_under_way(job), job.progress() is :needs_parity
+  claim @is_under_way(job) and @drives.has_losses_of(old @drives)
+  claim job.has_all_written(old job, old @drives, @drives)
+  claim result is :wrote_parity and @drives.traffic.data_read == old @drives.traffic.data_read
 
   spec data_shards = shards_at(@catalog, origins(job.merge.sources))
   proof parity.makes_stripe(data_shards, @shard_size)
-  if job.moves.get(job.written.size) is some(move) {
-    proof is_stored_at(@catalog, @drives, origins(job.merge.sources)[move.position])
-    shard = @drives.read(@data_addresses(job.merge)[move.position])
-    job.written.push(@drives.write(move.to, :data_shard, shard.value))
-    proof stay_stored(@catalog, old @drives, @drives)
-    @run.report.shards_moved += 1
-    return :moved(move)
-  }
-
   merged = merged_parity(@catalog, job.merge, edit @drives)
   proof parity.completes_stripe(merged, data_shards)
-  job.written.push(@drives.write(job.merge.layout.parity_drives()[0], :parity_shard, merged.p))
-  job.written.push(@drives.write(job.merge.layout.parity_drives()[1], :parity_shard, merged.q))
+  p = @drives.write(job.merge.layout.parity_drives()[0], :parity_shard, merged.p)
+  q = @drives.write(job.merge.layout.parity_drives()[1], :parity_shard, merged.q)
+  job.new_parity = (p, q)
   proof stay_stored(@catalog, old @drives, @drives)
   :wrote_parity
 }
@@ -211,10 +231,10 @@ fn merged_parity(catalog: Catalog, merge: Merge, edit drives: Drives) -> Parity 
 
 // Replaces the narrow stripes with the wide one, and returns its id. It doesn't touch the drives.
 fn Archive.commit(edit self, job: Job) -> Int {
-  proved require @is_ready(job.merge), @is_under_way(job), job.written.size == job.moves.size + 2
+  proved require @is_ready(job.merge), @is_under_way(job), job.progress() is :ready_to_commit
   claim @adds_only_whole_stripes(old self)
   claim is_swapped(old @catalog, @catalog, job.merge.sources, result)
-  claim every address in job.written { is_used(@catalog, address) }
+  claim every address in job.written() { is_used(@catalog, address) }
 
   spec homes = origins(job.merge.sources)
   spec whole = parity.stripe_of(shards_at(@catalog, homes))
@@ -250,9 +270,9 @@ fn Archive.commit(edit self, job: Job) -> Int {
 
 // Puts what the job wrote among a wide stripe's data shards, and returns those that it replaces.
 fn Job.put_written(self, edit addresses: List<Address>) -> List<Address> {
-  proved require addresses.size == @merge.layout.width(), @written.size == @moves.size + 2
+  proved require addresses.size == @merge.layout.width(), @progress() is :ready_to_commit
   claim addresses.size == old addresses.size + 2
-  claim every i, address in @written { addresses[target(@merge, @moves, i)] == address }
+  claim every i, address in @written() { addresses[target(@merge, @moves, i)] == address }
   claim every position, address in old addresses {
     is_moved(@moves, position) or addresses[position] == address
   }
@@ -265,17 +285,18 @@ fn Job.put_written(self, edit addresses: List<Address>) -> List<Address> {
     invariant replaced.size == i and addresses.size == old addresses.size
     invariant every j in 0..i {
       replaced[j] == (old addresses)[@moves[j].position]
-        and addresses[@moves[j].position] == @written[j]
+        and addresses[@moves[j].position] == @copies[j]
     }
 
     invariant every position, address in old addresses {
       is_moved(@moves[..i], position) or addresses[position] == address
     }
 
-    replaced.push(replace(edit addresses[move.position], @written[i]))
+    replaced.push(replace(edit addresses[move.position], @copies[i]))
   }
 
-  addresses.extend(@written[@moves.size..])
+  (p, q) = @new_parity else panic("the job is ready to commit")
+  addresses.extend([p, q])
   replaced
 }
 

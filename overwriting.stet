@@ -97,7 +97,7 @@ fn Archive.overwrite_piece(edit self, piece: Piece, shard: [u8]) {
     proof wide_stripe_changes(job.merge, old @catalog, @catalog, home, shard, change)
     job.update_written(change, edit @drives)
     proof updating_stages(job, old @catalog, @catalog, change, between, @drives)
-    proof rewriting_spares_stores(@catalog, job.written, between, @drives)
+    proof rewriting_spares_stores(@catalog, job.written(), between, @drives)
   }
 }
 
@@ -146,31 +146,35 @@ fn merged_position(catalog: Catalog, sources: [Stripe], home: Home) -> Size? {
 // back.
 fn Job.update_written(self, change: Change, edit drives: Drives) {
   proved require change.width == @merge.layout.width()
-  proved require every address in @written {
+  proved require every address in @written() {
     drives.holds(address) or not drives.is_working(address.drive)
   }
 
-  claim @has_applied(change, old drives, drives) and rewrites_only(@written, old drives, drives)
+  claim @has_applied(change, old drives, drives) and rewrites_only(@written(), old drives, drives)
 
-  for i, address in @written {
-    invariant rewrites_only(@written[..i], old drives, drives)
-    invariant every done in 0..i {
-      is_updated(@written[done], target(@merge, @moves, done), change, old drives, drives)
-    }
+  if @copy_of(change.position) is some(address) {
+    update_shard(edit drives, address, change.position, change)
+  }
 
-    position = if i < @moves.size { @moves[i].position } else { change.width + i - @moves.size }
-    if change.affects(position) and drives.is_working(address.drive) {
-      update_shard(edit drives, address, position, change)
-    }
+  if @new_parity is some((p, q)) {
+    update_shard(edit drives, p, change.width, change)
+    update_shard(edit drives, q, change.width + 1, change)
   }
 }
 
-// Applies a change to the shard at this address, which has this position in its stripe.
+// The copy that a job has made of the wide stripe's data shard at this position, if there is one.
+fn Job.copy_of(self, position: Size) -> Address? {
+  @copies.get(try @moves.find_where(move => move.position == position))
+}
+
+// Applies a change to the shard at this address, which has this position in its stripe. It does
+// nothing if the drive is lost, as one that a merge has written to may be.
 fn update_shard(edit drives: Drives, address: Address, position: Size, change: Change) {
-  proved require drives.holds(address)
+  proved require drives.holds(address) or not drives.is_working(address.drive)
   claim is_updated(address, position, change, old drives, drives)
   claim rewrites_only([address], old drives, drives)
 
+  if not drives.is_working(address.drive) { return }
   var shard = drives.read(address).into_owned()
   change.apply(position, edit shard)
   drives.rewrite(address, shard)

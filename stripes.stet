@@ -47,9 +47,9 @@ pub type Archive {
   claim share_no_shard(@catalog, @drives.next_serial)
   claim are_spare(@run.garbage, @catalog, @drives.next_serial)
   claim every i, job in @run.jobs {
-    job.written.is_empty() or (i == 0 and @run.garbage.is_empty())
+    job.written().is_empty() or (i == 0 and @run.garbage.is_empty())
   }
-  claim every job in @run.jobs { are_spare(job.written, @catalog, @drives.next_serial) }
+  claim every job in @run.jobs { are_spare(job.written(), @catalog, @drives.next_serial) }
   claim every job in @run.jobs { is_staged(job, @catalog, @drives) }
   claim every job in @run.jobs { predates(job, @next_stripe_id) }
   // No call but `overwrite` changes what a file holds, from when it's added until it's removed.
@@ -69,7 +69,7 @@ pub type Archive {
   // Only the loss of a drive costs a stripe a shard.
   claim every method except [lose_drive] { @misses_no_more_than(old self) }
   // No call leaves a shard behind that no stripe uses, unless a plan has yet to use or delete it.
-  claim every method except [discard, write_next] { @adds_no_stray_to(old self) }
+  claim every method except [discard, move_shard, write_parity] { @adds_no_stray_to(old self) }
   // The drives' counters account for all the space that a call takes or frees.
   claim every method except [lose_drive] {
     work_between(old @drives, @drives).bytes_freed

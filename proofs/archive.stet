@@ -216,13 +216,13 @@ proof fn is_parity(sources: [Stripe], catalog: Catalog, home: Home) {
 // Whether a wide stripe is made of what its job wrote, and the data shards that didn't move.
 spec fn is_assembled(wide: Entry, before: Catalog, job: Job) -> Bool {
   wide.layout == job.merge.layout
-    and job.written.size == job.moves.size + 2
+    and job.new_parity is not none
     and every position in 0..wide.serials.size {
       if origins(job.merge.sources).get(position) is some(home)
           and not is_moved(job.moves, position) {
         address_at(before, home) == wide.address(position)
       } else {
-        any i, address in job.written {
+        any i, address in job.written() {
           target(job.merge, job.moves, i) == position and wide.address(position) == address
         }
       }
@@ -237,9 +237,12 @@ proof fn assembles(wide: Entry, before: Catalog, job: Job, addresses: [Address])
     before.get(source.id) is some(entry) and entry.layout == source.layout
   }
 
-  require wide.layout == job.merge.layout, job.written.size == job.moves.size + 2
+  require wide.layout == job.merge.layout, job.new_parity is not none
   require wide.serials == addresses.map(address => address.serial)
-  require every i, address in job.written { addresses[target(job.merge, job.moves, i)] == address }
+  require every i, address in job.written() {
+    addresses[target(job.merge, job.moves, i)] == address
+  }
+
   require every position, home in homes {
     is_moved(job.moves, position) or address_at(before, home) == addresses[position]
   }
@@ -247,8 +250,8 @@ proof fn assembles(wide: Entry, before: Catalog, job: Job, addresses: [Address])
   claim is_assembled(wide, before, job)
 
   origin_drives(before, job.merge.sources)
-  prove wide.address(homes.size) == job.written[job.moves.size]
-  prove wide.address(homes.size + 1) == job.written[job.moves.size + 1]
+  prove wide.address(homes.size) == job.written()[job.moves.size]
+  prove wide.address(homes.size + 1) == job.written()[job.moves.size + 1]
 }
 
 proof fn origin_drives(catalog: Catalog, sources: [Stripe]) {
@@ -269,7 +272,7 @@ proof fn origin_drives(catalog: Catalog, sources: [Stripe]) {
 proof fn merging_separates(before: Catalog, after: Catalog, job: Job, stripe: Int, next: Int) {
   spec sources = job.merge.sources
 
-  require share_no_shard(before, next), are_spare(job.written, before, next)
+  require share_no_shard(before, next), are_spare(job.written(), before, next)
   require is_swapped(before, after, sources, stripe), is_assembled(after[stripe], before, job)
 
   claim share_no_shard(after, next)
@@ -293,7 +296,7 @@ proof fn merging_separates(before: Catalog, after: Catalog, job: Job, stripe: In
           and is_source(sources, origin.stripe)
           and piece_at(before, origin) is not none
       } else {
-        any i, written in job.written {
+        any i, written in job.written() {
           target(job.merge, job.moves, i) == home.position and written == address
         }
       }
@@ -364,7 +367,7 @@ proof fn writing_stores(
     }
   } by {
     homes = origins(job.merge.sources)
-    if not job.written.is_empty() and has_sources(after, job.merge.sources) {
+    if not job.written().is_empty() and has_sources(after, job.merge.sources) {
       prove has_sources(before, job.merge.sources)
       prove every home in homes { shard_at(after, home) == shard_at(before, home) }
       prove shards_at(after, homes) == shards_at(before, homes)

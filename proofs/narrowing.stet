@@ -97,7 +97,7 @@ proof fn discarding_stores(
 
   claim are_stored(after, drives)
   claim every job: Job {
-    if is_staged(job, before, earlier) and are_spare(job.written, before, earlier.next_serial) {
+    if is_staged(job, before, earlier) and are_spare(job.written(), before, earlier.next_serial) {
       is_staged(job, after, drives)
     }
   } by {

@@ -17,7 +17,7 @@ spec fn is_overwritten(before: Catalog, after: Catalog, home: Home, shard: [u8])
 
 // Whether each shard that a job has written has had this change applied, unless it's lost.
 spec fn Job.has_applied(self, change: Change, earlier: Drives, drives: Drives) -> Bool {
-  every i, address in @written {
+  every i, address in @written() {
     is_updated(address, target(@merge, @moves, i), change, earlier, drives)
   }
 }
@@ -142,7 +142,7 @@ proof fn rewriting_spares_stores(
 
 proof fn stays_staged(job: Job, catalog: Catalog, earlier: Drives, drives: Drives) {
   require is_staged(job, catalog, earlier), drives.has_places_of(earlier)
-  require every address in job.written { drives.stored(address) == earlier.stored(address) }
+  require every address in job.written() { drives.stored(address) == earlier.stored(address) }
   claim is_staged(job, catalog, drives)
 }
 

@@ -9,6 +9,13 @@ spec fn Entry.has_all_written(self, earlier: Drives, drives: Drives) -> Bool {
   }
 }
 
+// Whether this job still has each shard that it had, and each that the drives have gained too.
+spec fn Job.has_all_written(self, was: Job, earlier: Drives, drives: Drives) -> Bool {
+  (every address in was.written() { @written().has(address) }) and every address: Address {
+    if drives.holds(address) { earlier.holds(address) or @written().has(address) }
+  }
+}
+
 // Whether this stripe still has each shard that it had on a working drive.
 spec fn Entry.has_survivors_of(self, was: Entry, drives: Drives) -> Bool {
   @serials.size == was.serials.size and every position, drive in was.layout.drives {
@@ -103,7 +110,7 @@ proof fn merging_uses(before: Catalog, after: Catalog, job: Job, stripe: Int, ga
     address_at(before, origins(sources)[move.position]) is some(address) and garbage.has(address)
   }
 
-  claim every address in job.written { is_used(after, address) }
+  claim every address in job.written() { is_used(after, address) }
   claim every address: Address {
     if is_used(before, address) { is_used(after, address) or garbage.has(address) }
   }
