@@ -72,33 +72,10 @@ fn Archive.overwrite_piece(edit self, piece: Piece, shard: [u8]) {
   home = @files[piece.file].homes[piece.index] else panic("the file isn't lost")
   @files[piece.file].shards = proof_only(@files[piece.file].shards.with_item_at(piece.index, shard))
   difference = @catalog[home.stripe].overwrite(home.position, shard, edit @drives)
-  spec between = @drives
-  prove is_overwritten(old @catalog, @catalog, home, shard)
-  proof same_addresses(old @catalog, @catalog, @drives.next_serial)
   proof overwriting_houses(old @files, @files, old @catalog, @catalog, piece, home, shard)
-  proof overwriting_stores(old @catalog, @catalog, home.stripe, old @drives, @drives)
-  prove every job in @run.jobs { is_staged(job, old @catalog, @drives) } by {
-    stays_staged(job, old @catalog, old @drives, @drives)
-  }
+  proof overwriting_keeps_the_rest(old self, @catalog, home, shard, @drives)
 
-  prove every job in @run.jobs {
-    if not (has_sources(@catalog, job.merge.sources)
-        and is_source(job.merge.sources, home.stripe)) {
-      is_staged(job, @catalog, @drives)
-    }
-  } by {
-    overwriting_misses_job(job, old @catalog, @catalog, home, shard, @drives)
-  }
-
-  // Only the first job can have written anything.
-  if @run.jobs.first() is some(job)
-      and merged_position(@catalog, job.merge.sources, home) is some(position) {
-    change = Change { width: job.merge.layout.width(), position, difference }
-    proof wide_stripe_changes(job.merge, old @catalog, @catalog, home, shard, change)
-    job.update_written(change, edit @drives)
-    proof updating_stages(job, old @catalog, @catalog, change, between, @drives)
-    proof rewriting_spares_stores(@catalog, job.written(), between, @drives)
-  }
+  @run.follow_overwrite(proof_only(old @catalog), @catalog, home, difference, edit @drives)
 }
 
 // Replaces the data shard at this position, and updates P and Q to match. Returns the difference.
@@ -122,6 +99,42 @@ fn Entry.overwrite(edit self, position: Size, shard: [u8], edit drives: Drives) 
   update_shard(edit drives, @address(width + 1), width + 1, change)
   @shards = proof_only(parity.stripe_of(data_shards))
   change.difference
+}
+
+// Brings the merge in hand up to date, now that the data shard at `home` has changed by this
+// difference. `before` is the catalog as it was.
+fn Run.follow_overwrite(
+  self,
+  before: ProofOnly<Catalog>,
+  catalog: Catalog,
+  home: Home,
+  take difference: List<u8>,
+  edit drives: Drives,
+) {
+  spec shard = shard_at(catalog, home)
+
+  proved require is_overwritten(before, catalog, home, shard), have_size(before, shard.size)
+  proved require parity.is_difference(difference, shard_at(before, home), shard)
+  proved require are_stored(catalog, drives),
+    every i, job in @jobs {
+      is_staged(job, before, drives)
+        and are_spare(job.written(), catalog, drives.next_serial)
+        and (i == 0 or job.written().is_empty())
+    }
+
+  claim are_stored(catalog, drives) and drives.has_places_of(old drives)
+  claim every job in @jobs { is_staged(job, catalog, drives) }
+
+  proof overwriting_misses_jobs(self, before, catalog, home, shard, drives)
+
+  // Only the first job can have written anything.
+  job = @jobs.first() else return
+  position = merged_position(catalog, job.merge.sources, home) else return
+  change = Change { width: job.merge.layout.width(), position, difference }
+  job.update_written(change, edit drives)
+  proof wide_stripe_changes(job.merge, before, catalog, home, shard, change)
+  proof updating_stages(job, before, catalog, change, old drives, drives)
+  proof rewriting_spares_stores(catalog, job.written(), old drives, drives)
 }
 
 // Where the data shard at `home` goes in the wide stripe. It's none if the shard isn't part of the

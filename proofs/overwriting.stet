@@ -146,23 +146,56 @@ proof fn stays_staged(job: Job, catalog: Catalog, earlier: Drives, drives: Drive
   claim is_staged(job, catalog, drives)
 }
 
-proof fn overwriting_misses_job(
-  job: Job,
+// Once one stripe has been rewritten, all that's left to do is to update what a job has written.
+proof fn overwriting_keeps_the_rest(
+  before: Archive,
+  catalog: Catalog,
+  home: Home,
+  shard: [u8],
+  drives: Drives,
+) {
+  require is_overwritten(before.catalog, catalog, home, shard), catalog[home.stripe].is_on(drives)
+  require drives.has_places_of(before.drives)
+  require before.catalog[home.stripe].has_all_rewritten(before.drives, drives)
+  claim are_stored(catalog, drives) and share_no_shard(catalog, drives.next_serial)
+  claim every address: Address {
+    if is_spare(address, before.catalog, drives.next_serial) {
+      is_spare(address, catalog, drives.next_serial)
+    }
+  }
+
+  claim every address: Address {
+    if is_used(before.catalog, address) { is_used(catalog, address) }
+  }
+
+  claim every job in before.run.jobs { is_staged(job, before.catalog, drives) } by {
+    stays_staged(job, before.catalog, before.drives, drives)
+  }
+
+  same_addresses(before.catalog, catalog, drives.next_serial)
+  overwriting_stores(before.catalog, catalog, home.stripe, before.drives, drives)
+}
+
+// A job needs no update unless the stripe is one of its own, and they're all still there.
+proof fn overwriting_misses_jobs(
+  run: Run,
   before: Catalog,
   after: Catalog,
   home: Home,
   shard: [u8],
   drives: Drives,
 ) {
-  spec homes = origins(job.merge.sources)
-
-  require is_staged(job, before, drives), is_overwritten(before, after, home, shard)
-  require not (has_sources(after, job.merge.sources) and is_source(job.merge.sources, home.stripe))
-
-  claim is_staged(job, after, drives)
-
-  if has_sources(after, job.merge.sources) {
-    prove shards_at(after, homes) == shards_at(before, homes)
+  require is_overwritten(before, after, home, shard)
+  require every job in run.jobs { is_staged(job, before, drives) }
+  claim every job in run.jobs {
+    if not (has_sources(after, job.merge.sources) and is_source(job.merge.sources, home.stripe)) {
+      is_staged(job, after, drives)
+    }
+  } by {
+    homes = origins(job.merge.sources)
+    if has_sources(after, job.merge.sources) {
+      prove shards_at(after, homes) == shards_at(before, homes)
+    }
   }
 }
 
