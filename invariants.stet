@@ -1,4 +1,8 @@
 // What's true of an archive between any two calls, and so between any two steps of a merge.
+//
+// This file defines the terms of the archive's rules, and those that its calls share. A term that
+// only one feature's public calls use is at the end of that feature's file. Any that's in proofs/
+// is only for lemmas and private helpers.
 
 part of stripes
 
@@ -106,6 +110,15 @@ spec fn lacks_a_home(files: [File], file: FileId) -> Bool {
   files.get(file) is some(found) and any home in found.homes { home is none }
 }
 
+// Whether this stripe holds a piece of this file.
+spec fn has_home_in(files: [File], file: FileId, stripe: Int) -> Bool {
+  files.get(file) is some(found) and found.has_piece_in(stripe)
+}
+
+spec fn File.has_piece_in(self, stripe: Int) -> Bool {
+  any place in @homes { place is some(home) and home.stripe == stripe }
+}
+
 spec fn is_readable(catalog: Catalog, drives: Drives, place: Home?) -> Bool {
   home = place else return false
   entry = catalog.get(home.stripe) else return false
@@ -116,6 +129,20 @@ spec fn is_readable(catalog: Catalog, drives: Drives, place: Home?) -> Bool {
 spec fn Archive.misses_no_more_than(self, earlier: Archive) -> Bool {
   every drive: Drive {
     if @is_missing(drive) { earlier.is_missing(drive) }
+  }
+}
+
+// The bytes that were deleted less those that were written, and the bytes that were read.
+spec data Work { bytes_freed: Int = 0, data_read: Int = 0, parity_read: Int = 0 }
+
+// What the drives have done since `earlier`, by their counters. It doesn't call `Traffic.since`,
+// because it's what checks that.
+spec fn work_between(earlier: Drives, drives: Drives) -> Work {
+  (before, after) = (earlier.traffic, drives.traffic)
+  Work {
+    bytes_freed: (after.deleted - before.deleted) - (after.written - before.written),
+    data_read: after.data_read - before.data_read,
+    parity_read: after.parity_read - before.parity_read,
   }
 }
 
@@ -156,6 +183,15 @@ spec fn are_stored(catalog: Catalog, drives: Drives) -> Bool {
 
 spec fn Entry.is_on(self, drives: Drives) -> Bool {
   every position, shard in @shards { drives.keeps(@address(position), shard) }
+}
+
+spec fn Entry.shard_size(self) -> Int { @shards[0].size }
+
+// Whether these are positions of a stripe's data shards, in ascending order.
+spec fn Entry.has_data_at(self, positions: [Size]) -> Bool {
+  (every position in positions { position < @pieces.size }) and every i in 0..positions.size {
+    every j in 0..i { positions[j] < positions[i] }
+  }
 }
 
 spec fn Entry.has_shards(self, shards: Map<Size, List<u8>>) -> Bool {

@@ -207,3 +207,33 @@ spec fn Entry.holds_any(self, files: [FileId]) -> Bool {
 spec fn Entry.can_shed(self, files: [FileId], drives: Drives) -> Bool {
   @is_whole(drives) or every piece in @pieces { files.has(piece.file) }
 }
+
+spec fn work_of(removal: Removal) -> Work {
+  Work {
+    bytes_freed: removal.bytes_freed,
+    data_read: removal.data_bytes_read,
+    parity_read: removal.parity_bytes_read,
+  }
+}
+
+// What's forecast for cutting a stripe down to its remainder.
+spec fn Archive.work_for(self, remainder: Remainder) -> Work {
+  entry = @catalog.get(remainder.stripe) else return Work {}
+  counts = entry.forecast(remainder.kept, @drives)
+  Work {
+    bytes_freed: counts.shards_freed * @shard_size,
+    data_read: counts.data_shards_read * @shard_size,
+    parity_read: counts.parity_shards_read * @shard_size,
+  }
+}
+
+spec fn Archive.total_work(self, remainders: [Remainder]) -> Work {
+  last = remainders.last() else return Work {}
+  earlier = @total_work(remainders[..remainders.size - 1])
+  work = @work_for(last)
+  Work {
+    bytes_freed: earlier.bytes_freed + work.bytes_freed,
+    data_read: earlier.data_read + work.data_read,
+    parity_read: earlier.parity_read + work.parity_read,
+  }
+}

@@ -32,13 +32,6 @@ spec fn Entry.sheds(self, kept: [Size], address: Address) -> Bool {
   any position in 0..@serials.size { not kept.has(position) and @address(position) == address }
 }
 
-// Whether these are positions of a stripe's data shards, in ascending order.
-spec fn Entry.has_data_at(self, positions: [Size]) -> Bool {
-  (every position in positions { position < @pieces.size }) and every i in 0..positions.size {
-    every j in 0..i { positions[j] < positions[i] }
-  }
-}
-
 // Whether `narrow` has the data shards that `wide` has at these positions, and then two shards
 // whose serial numbers begin at `first`.
 spec fn is_narrowed(narrow: Entry, wide: Entry, kept: [Size], first: Int) -> Bool {

@@ -1,4 +1,5 @@
-// Why lost shards can be rebuilt. Each byte of a stripe meets two equations:
+// Why merged, trimmed and changed parity is exact, and why lost shards can be rebuilt. Each byte of
+// a stripe meets two equations:
 //
 //   d0 + d1 + d2 + … + P = 0
 //   d0 + 2·d1 + 2²·d2 + … + Q = 0

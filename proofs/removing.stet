@@ -3,14 +3,6 @@
 
 part of stripes
 
-spec fn has_home_in(files: [File], file: FileId, stripe: Int) -> Bool {
-  files.get(file) is some(found) and found.has_piece_in(stripe)
-}
-
-spec fn File.has_piece_in(self, stripe: Int) -> Bool {
-  any place in @homes { place is some(home) and home.stripe == stripe }
-}
-
 proof fn holders_are_homes(archive: Archive, files: [FileId], ids: [Int]) {
   require every id: Int {
     ids.has(id) == any file in files { has_home_in(archive.files, file, id) }
@@ -184,55 +176,11 @@ spec fn are_forgotten(before: [File], after: [File], files: [FileId]) -> Bool {
   }
 }
 
-// Bytes freed, less those written, and bytes read.
-spec data Work { bytes_freed: Int = 0, data_read: Int = 0, parity_read: Int = 0 }
-
-spec fn work_between(earlier: Drives, drives: Drives) -> Work {
-  (before, after) = (earlier.traffic, drives.traffic)
-  Work {
-    bytes_freed: (after.deleted - before.deleted) - (after.written - before.written),
-    data_read: after.data_read - before.data_read,
-    parity_read: after.parity_read - before.parity_read,
-  }
-}
-
-spec fn work_of(removal: Removal) -> Work {
-  Work {
-    bytes_freed: removal.bytes_freed,
-    data_read: removal.data_bytes_read,
-    parity_read: removal.parity_bytes_read,
-  }
-}
-
-// What's forecast for cutting a stripe down to its remainder.
-spec fn Archive.work_for(self, remainder: Remainder) -> Work {
-  entry = @catalog.get(remainder.stripe) else return Work {}
-  counts = entry.forecast(remainder.kept, @drives)
-  Work {
-    bytes_freed: counts.shards_freed * @shard_size,
-    data_read: counts.data_shards_read * @shard_size,
-    parity_read: counts.parity_shards_read * @shard_size,
-  }
-}
-
-spec fn Archive.total_work(self, remainders: [Remainder]) -> Work {
-  last = remainders.last() else return Work {}
-  earlier = @total_work(remainders[..remainders.size - 1])
-  work = @work_for(last)
-  Work {
-    bytes_freed: earlier.bytes_freed + work.bytes_freed,
-    data_read: earlier.data_read + work.data_read,
-    parity_read: earlier.parity_read + work.parity_read,
-  }
-}
-
 proof fn same_forecast(start: Archive, now: Archive, remainder: Remainder) {
   require now.drives.has_losses_of(start.drives), now.shard_size == start.shard_size
   require identical(now.catalog.get(remainder.stripe), start.catalog.get(remainder.stripe))
   claim now.work_for(remainder) == start.work_for(remainder)
 }
-
-spec fn Entry.shard_size(self) -> Int { @shards[0].size }
 
 proof fn sheds_all(entry: Entry, kept: [Size], drives: Drives, end: Size) {
   require kept.is_empty(), end <= entry.serials.size
