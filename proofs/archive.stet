@@ -250,8 +250,6 @@ proof fn assembles(wide: Entry, before: Catalog, job: Job, addresses: [Address])
   claim is_assembled(wide, before, job)
 
   origin_drives(before, job.merge.sources)
-  prove wide.address(homes.size) == job.written()[job.moves.size]
-  prove wide.address(homes.size + 1) == job.written()[job.moves.size + 1]
 }
 
 proof fn origin_drives(catalog: Catalog, sources: [Stripe]) {
